@@ -1,0 +1,40 @@
+fn fence_at_ten(gap: F32 = 0.24, height: F32 = 2) -> Fence { Fence { x: 10, foot: 0, height, gap } }
+
+fn scour(fence: Fence, x: F32, speed: F32 = 10) -> F32 {
+  Wind(speed, 0, Snowpack(), [fence]).scour_at(x)
+}
+
+test "a fence shelters its lee, whichever way the wind blows" {
+  fence = fence_at_ten()
+  expect scour(fence, 15) < 3 and scour(fence, 5) == 10
+  expect scour(fence, 5, speed: -10) < 3 and scour(fence, 15, speed: -10) == 10
+}
+
+test "wider gaps give a longer and weaker shelter" {
+  (solid, open) = (fence_at_ten(gap: 0), fence_at_ten(gap: 0.6))
+  expect scour(solid, 11) < 2 and scour(open, 11) > 5
+  expect scour(solid, 18) == 10 and scour(open, 18) < 7
+}
+
+test "a taller fence shelters more of the field" {
+  expect scour(fence_at_ten(height: 1), 20) == 10
+  expect scour(fence_at_ten(height: 4), 20) < 3
+}
+
+test "the eddy behind a solid fence blows backward" {
+  expect Wind(10, 0, Snowpack(), [fence_at_ten(gap: 0)]).velocity_at(vec2(11, 0.5)).x < 0
+}
+
+test "a buried fence gives no shelter" {
+  var pack = Snowpack()
+  for place in 0..200 {
+    for _ in 0..300 { pack.add(place) }
+  }
+
+  expect Wind(10, 0, pack, [fence_at_ten(height: 1)]).scour_at(10.3) == 10
+}
+
+test "slats and gaps take turns from the top down" {
+  heights: [F32; 4] = [2.1, 1.9, 1.6, 1.4]
+  expect heights.map(y => fence_at_ten().has_slat_at(y)) == [false, true, false, true]
+}
