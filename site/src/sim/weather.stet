@@ -1,0 +1,50 @@
+// Storms come by themselves, with lulls between them, and the player can raise a gale at any time.
+// Speeds are in meters a second, and are positive toward the east.
+import shading { clamp }
+import ./dice { Dice }
+import ./wind { heading }
+
+pub const strongest_gale: F32 = 28
+const breeze: F32 = 2.6
+
+// These two are well apart, so that a wavering wind counts as one storm.
+const storm_begins_at: F32 = 7
+const storm_ends_at: F32 = 4
+
+// The wind eases toward `goal` for `seconds_left`. `forecast` is the goal of the next storm.
+pub type Weather {
+  pub readonly speed: F32 = 12,
+  pub readonly is_stormy: Bool = false,
+  pub readonly forecast: F32 = 16,
+  goal: F32 = 13,
+  seconds_left: F32 = 16,
+}
+
+pub fn Weather.new() -> Weather { Weather {} }
+
+// Returns true if a new storm has begun.
+pub fn Weather.step(edit self, edit dice: Dice, seconds: F32) -> Bool {
+  @seconds_left -= seconds
+  if @seconds_left <= 0 { @turn(edit dice) }
+  @speed += (@goal - @speed) * seconds * 0.9
+
+  was_stormy = @is_stormy
+  @is_stormy = @speed.abs() > (if was_stormy { storm_ends_at } else { storm_begins_at })
+  @is_stormy and not was_stormy
+}
+
+// Most storms come from the west.
+fn Weather.turn(edit self, edit dice: Dice) {
+  if @goal.abs() > breeze {
+    (@goal, @seconds_left) = (breeze * heading(@goal), dice.between(14, 18))
+  } else {
+    (@goal, @seconds_left) = (@forecast, dice.between(16, 24))
+    @forecast = dice.between(12, 19) * (if dice.roll() < 0.22 { -1 } else { 1 })
+  }
+}
+
+// Adds to the wind, or calms it if the push is against it.
+pub fn Weather.push(edit self, speed: F32) {
+  @goal = clamp(@goal + speed, -strongest_gale, strongest_gale)
+  @seconds_left = 8
+}

@@ -1,0 +1,88 @@
+// One winter: the weather, the snow and the fences. It knows nothing of how they're drawn.
+import ../rules/flake { column_width, field_width }
+import ../rules/road
+import ../rules/snow { Snow }
+import ./dice { Dice }
+import ./fence { Fence }
+import ./flight
+import ./weather { Weather }
+import ./wind { Wind }
+
+// This many fences can stand at once. Those that are buried don't count.
+pub const fence_supply = 5
+
+// How near a fence has to be to pull it up, which is also how close two can stand.
+const arms_reach: F32 = 0.9
+
+pub type Refusal = off_the_field | on_the_road | too_close | none_left
+
+pub type Winter {
+  pub readonly snow: Snow,
+  pub readonly weather: Weather,
+  pub readonly wind: Wind,
+  pub readonly fences: List<Fence> = [],
+  pub readonly seconds: F64 = 0,
+  seconds_closed: F64 = 0,
+  dice: Dice,
+}
+
+pub fn Winter.new(seed: u32) -> Winter {
+  (snow, weather) = (Snow(), Weather())
+  wind = Wind(weather.speed, 0, snow.pack, [])
+  Winter { snow, weather, wind, dice: Dice { seed } }
+}
+
+pub fn Winter.step(edit self, seconds: F32) {
+  @seconds += seconds
+  if @weather.step(edit @dice, seconds) { @snow.begin_storm() }
+  @wind = Wind(@weather.speed, F32(@seconds), @snow.pack, @fences)
+  flight.step(edit @snow, edit @dice, @wind, @fences, seconds)
+  if @is_road_closed() { @seconds_closed += seconds }
+}
+
+pub fn Winter.is_road_closed(self) -> Bool { road.is_closed(@snow.pack) }
+
+// It's rounded down, so that 100 means that the road has never closed.
+pub fn Winter.percent_open(self) -> Int {
+  (100 - 100 * @seconds_closed / max(@seconds, 0.001)).to_int_clamped(0, 100)
+}
+
+fn Winter.is_standing(self, fence: Fence) -> Bool { @wind.air_at(fence.x).surface < fence.top() }
+
+pub fn Winter.fences_left(self) -> Int {
+  // A gale can uncover a fence that has already been replaced.
+  max(fence_supply - @fences.count(fence => @is_standing(fence)), 0)
+}
+
+pub fn Winter.standing_fence_near(self, x: F32) -> Size? {
+  @fences.find_where(fence => @is_standing(fence) and (fence.x - x).abs() < arms_reach)
+}
+
+// Why a fence can't be set at x, or none if it can.
+pub fn Winter.refusal_at(self, x: F32) -> Refusal? {
+  if not (1 <= x <= field_width - 1) { return :off_the_field }
+  if F32(road.start - road.verge) <= x / column_width <= F32(road.end + road.verge) {
+    return :on_the_road
+  }
+
+  if @standing_fence_near(x) is not none { return :too_close }
+  if @fences_left() == 0 { return :none_left }
+  none
+}
+
+// A fence stands on top of whatever snow is there.
+pub fn Winter.plan_fence(self, x: F32, height: F32, gap: F32) -> Fence {
+  Fence { x, foot: @wind.air_at(x).surface, height, gap }
+}
+
+pub fn Winter.set_fence(edit self, x: F32, height: F32, gap: F32) {
+  if @refusal_at(x) is some(refusal) { fail refusal }
+  @fences.push(@plan_fence(x, height, gap))
+}
+
+// Returns false if no fence is standing near x.
+pub fn Winter.pull_up_fence(edit self, x: F32) -> Bool {
+  index = @standing_fence_near(x) else return false
+  _ = @fences.remove(index)
+  true
+}
