@@ -11,3 +11,6 @@ pub fn Dice.roll(edit self) -> F32 {
 }
 
 pub fn Dice.between(edit self, low: F32, high: F32) -> F32 { mix(low, high, @roll()) }
+
+// Rounds up or down by chance, so that the results average out to `amount`.
+pub fn Dice.round(edit self, amount: F32) -> Int { (amount + @roll()).to_int_clamped() }

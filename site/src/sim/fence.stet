@@ -21,13 +21,13 @@ pub fn Fence.has_slat_at(self, y: F32) -> Bool {
 // The share of the wind that it stops. A solid fence's is over 1, since its eddy blows backward.
 // The shelter fades away as the snow closes over the top.
 pub fn Fence.calm(self, snow_depth: F32) -> F32 {
-  (1.12 - 1.35 * @porosity().powi(2)) * smoothstep(0.45, 0.1, snow_depth - @top())
+  (1.1 - @porosity().pow(1.4)) * smoothstep(0.45, 0.1, snow_depth - @top())
 }
 
 // How high the sheltered air reaches, at some distance downwind, which is negative upwind. Air that
 // bleeds through the gaps stretches the lee, and air that can't get through backs up in front.
 pub fn Fence.shelter_roof(self, downwind: F32) -> F32 {
   size = @height + @foot * 0.5
-  reach = size * (if downwind >= 0 { 2.2 + 6.5 * @porosity() } else { 2.6 - 1.6 * @porosity() })
+  reach = size * (if downwind >= 0 { 2.2 + 6.5 * @porosity() } else { 2.2 - 2 * @porosity() })
   (@top() + 0.7) * smoothstep(1.15, 0.05, downwind.abs() / reach)
 }

@@ -1,7 +1,7 @@
 // How flakes blow in, fly, hop and come to rest. This decides what each one does, and Snow keeps
 // the count.
 import shading { Vec2, mix, smoothstep, vec2 }
-import ../rules/flake { Flake, field_width, place_at }
+import ../rules/flake { Flake, field_width, middle_of, place_at }
 import ../rules/snow { Snow }
 import ../rules/snowpack { Place, Snowpack, column_count }
 import ./dice { Dice }
@@ -17,12 +17,11 @@ const gravity: F32 = 9.8
 // which is what stops one kick from leading to ever more.
 const full_load: F32 = 9000
 
-// A flake rolls off a step that's higher than this many flakes.
-const steepest_step = 13
+// In still air, a flake rolls off a step that's higher than this many flakes.
+const steepest_step: F32 = 13
 
 pub fn step(edit snow: Snow, edit dice: Dice, wind: Wind, fences: [Fence], seconds: F32) {
-  arrivals = (wind.speed.abs() - 2) * 62 * seconds + dice.roll()
-  for _ in 0..arrivals.to_int_clamped() { snow.blow_in(arrival(edit dice, wind)) }
+  blow_in(edit snow, edit dice, wind, seconds)
 
   // Going backward, a flake that leaves the air is replaced by one that has already moved.
   for index in reverse 0..snow.airborne.size {
@@ -33,19 +32,32 @@ pub fn step(edit snow: Snow, edit dice: Dice, wind: Wind, fences: [Fence], secon
   }
 }
 
-// Most snow comes skimming in from the tundra, and the rest falls from the sky.
-fn arrival(edit dice: Dice, wind: Wind) -> Flake {
-  edge = field_width / 2 - heading(wind.speed) * (field_width / 2 - dice.between(0, 0.3))
-  (source, ground) = (dice.roll(), wind.air_at(edge).surface)
-  if source < 0.72 {
-    at = vec2(edge, ground + 0.1 + dice.roll().powi(2) * 2.2)
-    return Flake { at, velocity: wind.velocity_at(at), weight: dice.between(0.3, 1) }
+// Any wind brings some snow from the sky, and a strong one brings far more across the tundra.
+fn blow_in(edit snow: Snow, edit dice: Dice, wind: Wind, seconds: F32) {
+  speed = wind.speed.abs()
+  for _ in 0..dice.round(speed * 24 * seconds) { snow.blow_in(from_sky(edit dice, wind)) }
+  for _ in 0..dice.round(speed * 36 * smoothstep(8, 12, speed) * seconds) {
+    snow.blow_in(from_tundra(edit dice, wind))
   }
+}
 
-  at = if source < 0.94 {
-    vec2(edge, dice.between(ground, cloud_base))
-  } else {
+fn upwind_edge(edit dice: Dice, wind: Wind) -> F32 {
+  field_width / 2 - heading(wind.speed) * (field_width / 2 - dice.between(0, 0.3))
+}
+
+fn from_tundra(edit dice: Dice, wind: Wind) -> Flake {
+  x = upwind_edge(edit dice, wind)
+  at = vec2(x, wind.air_at(x).surface + 0.1 + dice.roll().powi(2) * 2.2)
+  Flake { at, velocity: wind.velocity_at(at), weight: dice.between(0.3, 1) }
+}
+
+// The stronger the wind, the more of the snowfall comes in from the side.
+fn from_sky(edit dice: Dice, wind: Wind) -> Flake {
+  x = upwind_edge(edit dice, wind)
+  at = if dice.roll() * (wind.speed.abs() + 4) < 4 {
     vec2(dice.between(0, field_width), cloud_base)
+  } else {
+    vec2(x, dice.between(wind.air_at(x).surface, cloud_base))
   }
 
   Flake { at, velocity: wind.velocity_at(at), weight: dice.between(0, 0.3) }
@@ -66,14 +78,14 @@ fn land(edit snow: Snow, edit dice: Dice, wind: Wind, index: Size) {
   flake = snow.airborne[index]
   snow.strike(index, hop(flake, edit dice, wind))
   if dice.roll() < chance_of_settling(wind.scour_at(flake.at.x), snow.airborne.size) {
-    snow.settle(index, resting_place(snow.pack, place_at(flake.at.x)))
+    snow.settle(index, resting_place(snow.pack, wind, place_at(flake.at.x)))
   } else {
     snow.steer(index, hop(flake, edit dice, wind))
   }
 }
 
 fn chance_of_settling(scour: F32, airborne: Size) -> F32 {
-  max(smoothstep(11, 2, scour), smoothstep(full_load * 0.6, full_load, F32(airborne)))
+  max(0.5 * smoothstep(12, 2, scour), smoothstep(full_load * 0.6, full_load, F32(airborne)))
 }
 
 // A flake that springs up from where this one landed. Most hops are low, and a few are high.
@@ -86,19 +98,29 @@ fn hop(landed: Flake, edit dice: Dice, wind: Wind) -> Flake {
   }
 }
 
-// A flake lodges in the deepest dimple nearby, and then rolls down any slope that's too steep.
-fn resting_place(pack: Snowpack, landed: Place) -> Place {
+// A flake rolls down any slope that's too steep, and then lodges in the deepest dimple nearby.
+fn resting_place(pack: Snowpack, wind: Wind, landed: Place) -> Place {
   var place = landed
-  for nearby in max(landed - 3, 0)..min(landed + 4, column_count) {
+  while rolls_to(pack, wind, place) is some(lower) { place = lower }
+  stopped = place
+  for nearby in max(stopped - 3, 0)..min(stopped + 4, column_count) {
     if dimple(pack, nearby) > dimple(pack, place) { place = nearby }
   }
 
-  loop {
-    (west, east) = (beside(place, -1), beside(place, 1))
-    lower = if pack.depth(west) < pack.depth(east) { west } else { east }
-    if pack.depth(place) - pack.depth(lower) <= steepest_step { return place }
-    place = lower
+  place
+}
+
+// The wind helps a flake along, which draws a drift out into a long tail.
+fn rolls_to(pack: Snowpack, wind: Wind, place: Place) -> Place? {
+  ahead = if wind.speed >= 0 { 1 } else { -1 }
+  (downwind, upwind) = (beside(place, ahead), beside(place, -ahead))
+  help = 1 + wind.scour_at(middle_of(place)) * 0.6
+  if F32(pack.depth(place) - pack.depth(downwind)) > max(steepest_step / help, 3) {
+    return downwind
   }
+
+  if F32(pack.depth(place) - pack.depth(upwind)) > steepest_step { return upwind }
+  none
 }
 
 // How far a column lies below its neighbors.

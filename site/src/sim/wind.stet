@@ -85,7 +85,9 @@ pub fn Wind.velocity_at(self, at: Vec2) -> Vec2 {
 }
 
 // How hard the wind scours the snow at x, as the speed of an open wind that would do the same.
+// A slope that faces the wind is scoured more.
 pub fn Wind.scour_at(self, x: F32) -> F32 {
   air = @air_at(x)
-  (@speed * (1 - air.shelter(air.surface))).abs()
+  uphill = max(air.slope * heading(@speed), 0)
+  @speed.abs() * ((1 - air.shelter(air.surface)).abs() + uphill * 1.1)
 }
