@@ -1,6 +1,6 @@
 // How flakes blow in, fly, hop and come to rest. This decides what each one does, and Snow keeps
 // the count.
-import shading { Vec2, mix, smoothstep, vec2 }
+import shading { Vec2, direction, mix, smoothstep, vec2 }
 import ../rules/flake { Flake, field_width, middle_of, place_at }
 import ../rules/snow { Snow }
 import ../rules/snowpack { Place, Snowpack, column_count }
@@ -64,7 +64,9 @@ fn from_sky(edit dice: Dice, wind: Wind) -> Flake {
 }
 
 fn fly(flake: Flake, wind: Wind, fences: [Fence], seconds: F32) -> Flake {
-  drag = (wind.velocity_at(flake.at) - flake.velocity) * mix(6, 2.2, flake.weight)
+  // No two flakes weigh the same, so each flutters in its own time.
+  flutter = direction(flake.weight * 900 + wind.time * 2) * 0.7
+  drag = (wind.velocity_at(flake.at) + flutter - flake.velocity) * mix(6, 2.2, flake.weight)
   velocity = flake.velocity + (drag - vec2(0, gravity)) * seconds
   at = flake.at + velocity * seconds
   if fences.any(fence => (flake.at.x < fence.x) != (at.x < fence.x) and fence.has_slat_at(at.y)) {
@@ -90,7 +92,7 @@ fn chance_of_settling(scour: F32, airborne: Size) -> F32 {
 
 // A flake that springs up from where this one landed. Most hops are low, and a few are high.
 fn hop(landed: Flake, edit dice: Dice, wind: Wind) -> Flake {
-  lift = 0.6 + landed.velocity.length() * mix(0.15, 0.85, dice.roll().powi(3))
+  lift = 1 + landed.velocity.x.abs() * mix(0.25, 1.3, dice.roll().powi(3))
   Flake {
     at: vec2(landed.at.x, wind.air_at(landed.at.x).surface + 0.02),
     velocity: vec2(landed.velocity.x * dice.between(0.2, 0.7), lift),

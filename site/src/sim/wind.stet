@@ -27,7 +27,7 @@ fn Air.add_shelter(edit self, roof: F32, calm: F32) {
 }
 
 // `speed` is the open wind's, in meters a second, and is positive when it blows toward the east.
-pub type Wind { pub readonly speed: F32, time: F32, pub readonly columns: List<Air> }
+pub type Wind { pub readonly speed: F32, pub readonly time: F32, pub readonly columns: List<Air> }
   where columns.size == column_count
 
 pub fn Wind.new(speed: F32, time: F32, pack: Snowpack, fences: [Fence]) -> Wind {
@@ -80,7 +80,7 @@ pub fn Wind.velocity_at(self, at: Vec2) -> Vec2 {
   air = @air_at(at.x)
   nearness = 1 / (1 + max(at.y - air.surface, 0))
   along = @speed * (1 - 0.45 * nearness) * (1 - air.shelter(at.y))
-  billow = sin(at.x * 0.33 - @time * 2.1 * heading(@speed) + sin(at.y * 0.6 + @time * 0.7) * 2)
+  billow = sin(at.x * 0.33 - @time * 2.1 * heading(@speed) + at.y * 0.12)
   vec2(along, along * (air.slope * nearness + billow * 0.22 * (1 - nearness)))
 }
 

@@ -1,0 +1,61 @@
+import test_tabs { BrowserTab, TestColor, css, open_blank_tab, open_tab, wait }
+
+with test_tabs
+
+// The window shows 20 pixels to the meter, with the ground 420 pixels down.
+fn open_world() -> BrowserTab {
+  tab = open_blank_tab()
+  tab.add_gpu()
+  tab.resize(960, 600)
+  tab.visit("/")
+  watch(tab, 100ms)
+  tab
+}
+
+// Drawing in software is slow, so only the last frames are drawn.
+fn watch(tab: BrowserTab, time: Duration) {
+  tab.set_gpu_drawing(false)
+  wait(time)
+  tab.set_gpu_drawing(true)
+  wait(35ms)
+  tab.set_gpu_drawing(false)
+}
+
+fn brightness(color: TestColor) -> Int { (color.r + color.g + color.b) / 3 }
+
+// The color at a place in the world, in meters.
+fn look(tab: BrowserTab, x: F64, y: F64) -> TestColor {
+  tab.color_at(css("canvas"), x * 20, 420 - y * 20)
+}
+
+test "a browser with no GPU is told what it needs" {
+  tab = open_tab("/")
+  expect tab.is_visible("This page needs WebGPU.")
+}
+
+test "a low sun shines in a blue sky, over white snow" {
+  set_time_limit(120s)
+  tab = open_world()
+  (sun, sky, snow) = (look(tab, 11.9, 13.7), look(tab, 30, 19), look(tab, 22, -3))
+  expect brightness(sun) > 245
+  expect sky.b > sky.r + 50
+  expect brightness(snow) > 185
+}
+
+test "flakes blow in from the west" {
+  set_time_limit(120s)
+  tab = open_world()
+  watch(tab, 1500ms)
+  expect specks(tab, 0.5, 18) >= 2
+}
+
+// How many of the pixels sampled to the right of a place and below it outshine the one above.
+fn specks(tab: BrowserTab, x: F64, y: F64) -> Int {
+  var found = 0
+  for k in 0..12 {
+    column = List.filled_by(30, row => brightness(look(tab, x + F64(k) * 0.3, y - F64(row) * 0.05)))
+    for row in 1..column.size { found += Int(column[row] > column[row - 1] + 20) }
+  }
+
+  found
+}
