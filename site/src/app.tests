@@ -59,3 +59,10 @@ fn specks(tab: BrowserTab, x: F64, y: F64) -> Int {
 
   found
 }
+
+test "a dark fjord lies behind the west field, with mountains beyond it" {
+  set_time_limit(120s)
+  tab = open_world()
+  expect brightness(look(tab, 1.5, 3)) < 110
+  expect brightness(look(tab, 2, 8.5)) < brightness(look(tab, 21, 8.5)) - 30
+}
