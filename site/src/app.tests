@@ -66,3 +66,10 @@ test "a dark fjord lies behind the west field, with mountains beyond it" {
   expect brightness(look(tab, 1.5, 3)) < 110
   expect brightness(look(tab, 2, 8.5)) < brightness(look(tab, 21, 8.5)) - 30
 }
+
+test "painted houses stand on the hill" {
+  set_time_limit(120s)
+  tab = open_world()
+  (red, teal) = (look(tab, 43.6, 2), look(tab, 38.2, 1.6))
+  expect red.r > red.g + 80 and teal.g > teal.r + 60
+}

@@ -24,7 +24,7 @@ pub fn color_at(at: Vec2, profile: Profile, light: Light) -> Rgb {
 
 // The shore, which rises in the east to become the hill's outline.
 fn land_edge(x: F32) -> F32 {
-  0.45 + smoothstep(18, 37, x) * 6.6 + smoothstep(35, 50, x) * 1.2 + rough(vec2(x * 0.35, 0)) * 0.5
+  0.45 + smoothstep(14, 37, x) * 6.6 + smoothstep(35, 50, x) * 1.2 + rough(vec2(x * 0.35, 0)) * 0.5
 }
 
 fn land_color(at: Vec2, profile: Profile, light: Light) -> Rgb {
@@ -35,7 +35,7 @@ fn land_color(at: Vec2, profile: Profile, light: Light) -> Rgb {
   (hill, inland) = (smoothstep(0, 1.4, at.y), max(land_edge(at.x) - at.y, 0))
   folds = rough(vec2(at.x * 0.3, at.y * 1.1 - at.x * 0.12))
   crags = rough(vec2(at.x * 1.1, at.y * 3.4)) * 0.6 + folds * 0.4 + exp(-inland * 1.5) * 0.12
-  surface = gray(0.9 - hill * 0.3).mix(rock, smoothstep(0.68, 0.71, crags) * saturate(at.y * 3))
+  surface = gray(0.9 - hill * 0.3).mix(rock, smoothstep(0.68, 0.71, crags) * saturate(at.y * 3 - 3))
   brow = exp(-inland * 1.4) * 0.6 + smoothstep(0.4, 0.8, folds) * 0.25
   light.hazed(light.on(surface, exposure * (1 - hill) + brow * hill), at.y * 0.06)
 }
@@ -59,14 +59,11 @@ fn with_range(behind: Rgb, at: Vec2, distance: F32, light: Light) -> Rgb {
   tilt = (ridges(spur + 0.03) - ridges(spur - 0.03)) * (at.x - light.sun_at.x)
   cliffs = smoothstep(0.52, 0.64, rough(vec2(spur * 11, at.y * 1.1)))
   lit = light.on(
-    gray(0.55).mix(rock * 2, cliffs * 0.8),
-    smoothstep(0, 0.3, tilt) * saturate(height * 0.3),
+    rgb(0.5, 0.6, 0.8).mix(rgb(0.1, 0.17, 0.36), cliffs * 0.7),
+    smoothstep(0, 0.3, tilt) * 1.7 * saturate(height * 0.3),
   )
   foot_mist = exp(-height * 0.9) * 0.22 * (1 - light.storm)
-  behind.mix(
-    light.hazed(lit, distance * 0.6 + 0.5).mix(light.colors.low_sky, foot_mist + distance * 0.08),
-    coverage,
-  )
+  behind.mix(light.hazed(lit, distance * 0.6 + 0.5).mix(light.colors.low_sky, foot_mist), coverage)
 }
 
 // Sharp peaks, from 0 to 1.

@@ -1,5 +1,20 @@
-// Distances to simple shapes, which are negative inside them, and kinds of noise.
-import shading { Vec2, floor, noise, random, saturate, vec2 }
+// Tools for shaders: distances to simple shapes, which are negative inside them, and kinds of
+// noise.
+import shading { Rgb, Rgba, Vec2, floor, noise, random, saturate, transparent, vec2 }
+
+// One pixel of a picture that's built up from shapes, each over the last. `color` is premultiplied,
+// and `pixel` is the pixel's size in the shapes' units.
+pub data Paint { color: Rgba, pixel: F32 }
+
+pub fn Paint.new(pixel: F32) -> Paint { Paint { color: transparent, pixel } }
+
+pub fn Paint.wash(edit self, color: Rgb, opacity: F32) {
+  @color = @color.mix(color.opaque(), opacity)
+}
+
+pub fn Paint.fill(edit self, distance: F32, color: Rgb) {
+  @wash(color, saturate(0.5 - distance / @pixel))
+}
 
 pub fn box(at: Vec2, center: Vec2, half_size: Vec2) -> F32 {
   beyond = (at - center).abs() - half_size
