@@ -73,3 +73,16 @@ test "painted houses stand on the hill" {
   (red, teal) = (look(tab, 43.6, 2), look(tab, 38.2, 1.6))
   expect red.r > red.g + 80 and teal.g > teal.r + 60
 }
+
+fn is_red(color: TestColor) -> Bool { color.r > 200 and color.g < 120 }
+fn is_green(color: TestColor) -> Bool { color.g > 200 and color.r < 120 }
+
+test "the road starts clear under a green lamp, which turns red when the snow passes the mark" {
+  set_time_limit(240s)
+  tab = open_world()
+  expect brightness(look(tab, 31.5, -2)) < brightness(look(tab, 25, -2)) - 50
+  expect is_red(look(tab, 29, 0.65)) and not is_red(look(tab, 29, 0.35))
+  expect is_green(look(tab, 29, 2.28)) and not is_red(look(tab, 29, 2.72))
+  watch(tab, 26s)
+  expect is_red(look(tab, 29, 2.72)) and not is_green(look(tab, 29, 2.28))
+}

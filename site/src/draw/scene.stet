@@ -1,18 +1,30 @@
 // Draws a winter, from far to near.
 import gpu
 import graphics { RenderPass }
+import ../rules/road
 import ../sim/winter { Winter }
 import ./coast
 import ./flakes
 import ./ground
 import ./light { Light }
+import ./roadway { Gate }
 import ./village
 
 pub fn draw(edit pass: RenderPass, winter: Winter, light: Light) {
   profile = gpu.Buffer.of(winter.wind.columns)
   pass.fill(pixel => coast.color_at(pixel.position_2d(), profile, light))
+  snow_cover = min(F32(road.deepest(winter.snow.pack)) / F32(road.limit), 1)
+  pass.fill_with_alpha(
+    :alpha,
+    pixel => roadway.surface_color(pixel.position_2d(), snow_cover, light),
+  )
   village.draw(edit pass, light)
   pass.fill_with_alpha(:alpha, pixel => ground.drift_color(pixel.position_2d(), profile, light))
+  roadway.draw_gate(
+    edit pass,
+    Gate { is_closed: winter.is_road_closed(), lowered: winter.gate_lowered },
+    light,
+  )
   pass.draw_quads(
     gpu.Buffer.of(winter.snow.airborne),
     :alpha,

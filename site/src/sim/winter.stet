@@ -16,12 +16,14 @@ const arms_reach: F32 = 0.9
 
 pub type Refusal = off_the_field | on_the_road | too_close | none_left
 
+// `gate_lowered` runs from 0 when the road's gate is up to 1 when it's down.
 pub type Winter {
   pub readonly snow: Snow,
   pub readonly weather: Weather,
   pub readonly wind: Wind,
   pub readonly fences: List<Fence> = [],
   pub readonly seconds: F64 = 0,
+  pub readonly gate_lowered: F32 = 0,
   seconds_closed: F64 = 0,
   dice: Dice,
 }
@@ -37,7 +39,9 @@ pub fn Winter.step(edit self, seconds: F32) {
   if @weather.step(edit @dice, seconds) { @snow.begin_storm() }
   @wind = Wind(@weather.speed, F32(@seconds), @snow.pack, @fences)
   flight.step(edit @snow, edit @dice, @wind, @fences, seconds)
-  if @is_road_closed() { @seconds_closed += seconds }
+  is_closed = @is_road_closed()
+  if is_closed { @seconds_closed += seconds }
+  @gate_lowered = (@gate_lowered + (if is_closed { seconds } else { -seconds })).clamp(0, 1)
 }
 
 pub fn Winter.is_road_closed(self) -> Bool { road.is_closed(@snow.pack) }
