@@ -2,6 +2,9 @@
 import browser
 import gpu
 import graphics
+import widgets/toasts
+import ./controls
+import ./toolbar { Toolbar }
 import ./world { World }
 
 const step_seconds = 1.0 / 60.0
@@ -35,6 +38,11 @@ task play {
     last_frame = now
     graphics.resize_to_display(canvas)
     world.resize(F32(canvas.width) / F32(max(canvas.height, 1)))
+    for order in controls.take_orders() {
+      world.obey(order) catch refusal { toasts.show(refusal.reason) }
+    }
+
+    world.hover(controls.hover, controls.design)
     while unspent >= step_seconds {
       world.step(F32(step_seconds))
       unspent -= step_seconds
@@ -45,12 +53,22 @@ task play {
 }
 
 view Page() {
-  <main>
+  <main class="dark">
     <canvas
       role="img"
       aria-label="Snow blows across the fields and the road of an Arctic village, under a low sun."
       on.mount={@screen = element}
+      on.pointerdown={controls.press(event)}
+      on.pointermove={controls.move(event)}
+      on.pointerup={controls.lift(event)}
+      on.pointercancel={controls.cancel(event)}
+      on.pointerleave={controls.leave()}
     ></canvas>
-    if @has_gpu == false { <p>"This page needs WebGPU."</p> }
+    if @has_gpu == false {
+      <p class="panel notice">"This page needs WebGPU."</p>
+    } else {
+      <Toolbar/>
+    }
+    <toasts.ToastList/>
   </main>
 }

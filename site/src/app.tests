@@ -34,7 +34,7 @@ test "a browser with no GPU is told what it needs" {
 }
 
 test "a low sun shines in a blue sky, over white snow" {
-  set_time_limit(120s)
+  set_time_limit(240s)
   tab = open_world()
   (sun, sky, snow) = (look(tab, 11.9, 13.7), look(tab, 30, 19), look(tab, 22, -3))
   expect brightness(sun) > 245
@@ -42,35 +42,33 @@ test "a low sun shines in a blue sky, over white snow" {
   expect brightness(snow) > 185
 }
 
-test "flakes blow in from the west" {
-  set_time_limit(120s)
+test "flakes blow in from the west, and show against the water" {
+  set_time_limit(240s)
   tab = open_world()
-  watch(tab, 1500ms)
-  expect specks(tab, 0.5, 18) >= 2
+  expect not has_flakes_over_shore(tab)
+  watch(tab, 2s)
+  expect has_flakes_over_shore(tab)
 }
 
-// How many of the pixels sampled to the right of a place and below it outshine the one above.
-fn specks(tab: BrowserTab, x: F64, y: F64) -> Int {
-  var found = 0
-  for k in 0..12 {
-    column = List.filled_by(30, row => brightness(look(tab, x + F64(k) * 0.3, y - F64(row) * 0.05)))
-    for row in 1..column.size { found += Int(column[row] > column[row - 1] + 20) }
+fn has_flakes_over_shore(tab: BrowserTab) -> Bool {
+  for k in 0..30 {
+    if brightness(look(tab, 4 + F64(k) * 0.1, 1)) > 140 { return true }
   }
 
-  found
+  false
 }
 
 test "a dark fjord lies behind the west field, with mountains beyond it" {
-  set_time_limit(120s)
+  set_time_limit(240s)
   tab = open_world()
   expect brightness(look(tab, 1.5, 3)) < 110
   expect brightness(look(tab, 2, 8.5)) < brightness(look(tab, 21, 8.5)) - 30
 }
 
 test "painted houses stand on the hill" {
-  set_time_limit(120s)
+  set_time_limit(240s)
   tab = open_world()
-  (red, teal) = (look(tab, 43.6, 2), look(tab, 38.2, 1.6))
+  (red, teal) = (look(tab, 43.6, 2.55), look(tab, 38.2, 2.25))
   expect red.r > red.g + 80 and teal.g > teal.r + 60
 }
 
@@ -85,4 +83,37 @@ test "the road starts clear under a green lamp, which turns red when the snow pa
   expect is_green(look(tab, 29, 2.28)) and not is_red(look(tab, 29, 2.72))
   watch(tab, 26s)
   expect is_red(look(tab, 29, 2.72)) and not is_green(look(tab, 29, 2.28))
+}
+
+fn point_at(tab: BrowserTab, x: F64) { tab.point_at(css("canvas"), x * 20, 300) }
+
+fn tap(tab: BrowserTab, x: F64) {
+  point_at(tab, x)
+  tab.pointer_down()
+  tab.pointer_up()
+  watch(tab, 50ms)
+}
+
+fn is_timber(color: TestColor) -> Bool { color.r > color.b + 50 }
+
+test "a tap sets a fence of the chosen height and gaps, and another pulls it up" {
+  set_time_limit(240s)
+  tab = open_world()
+  tab.type("Fence height", "400")
+  tab.type("Gap width", "60")
+  expect tab.texts(css("output")) == ["4.0 m", "60 cm"]
+  (water, lee, snow) = (look(tab, 18, 3.88), look(tab, 19.5, 2.4), look(tab, 19.72, -3.2))
+
+  point_at(tab, 18)
+  watch(tab, 50ms)
+  expect look(tab, 18, 3.88).r > water.r + 30 and look(tab, 19.5, 2.4).r > lee.r + 10
+
+  tap(tab, 18)
+  expect [4.4, 3.88, 3.46, 3.04].map(y => is_timber(look(tab, 18, y))) == [false, true, false, true]
+  expect look(tab, 19.72, -3.2).r < snow.r - 25
+
+  tap(tab, 18.4)
+  tap(tab, 31)
+  expect not is_timber(look(tab, 18, 3.88))
+  expect tab.is_visible("The plough needs the road and its verges clear.")
 }

@@ -1,19 +1,46 @@
 // A winter, with the camera that it's seen through. app.stet calls these methods.
 import browser
 import graphics
-import shading { black }
+import shading { black, vec2 }
 import ./draw/camera { Camera }
 import ./draw/light { Light }
 import ./draw/scene
+import ./sim/fence { Fence }
 import ./sim/winter { Winter }
 
-// `wind_run` is how far the wind has traveled, in meters.
-pub type World { winter: Winter, camera: Camera, wind_run: F64 = 0 }
+// A fence's height and the width of its gaps, in centimeters.
+pub data Design { height: Int, gap: Int }
+
+// What the player can ask for. A place is a share of the window's width.
+pub type Order = toggle_fence(place: F32, design: Design)
+
+// `wind_run` is how far the wind has traveled, in meters. `plan` is the fence that a tap would set.
+pub type World { winter: Winter, camera: Camera, wind_run: F64 = 0, plan: Fence? = none }
 
 pub fn World.new(seed: u32) -> World { World { winter: Winter(seed), camera: Camera() } }
 
 // `aspect` is the window's width over its height.
 pub fn World.resize(edit self, aspect: F32) { @camera.resize(aspect) }
+
+pub fn World.obey(edit self, order: Order) {
+  match order {
+    :toggle_fence(place, design) => if not @winter.pull_up_fence(@x_at(place)) {
+      @winter.set_fence(@fence_at(place, design))
+    }
+  }
+}
+
+pub fn World.hover(edit self, place: F32?, design: Design) {
+  @plan = none
+  fence = @fence_at(place else return, design)
+  if @winter.refusal_at(fence.x) is none { @plan = fence }
+}
+
+fn World.x_at(self, place: F32) -> F32 { @camera.to_world(vec2(place, 0)).x }
+
+fn World.fence_at(self, place: F32, design: Design) -> Fence {
+  @winter.plan_fence(@x_at(place), F32(design.height) / 100, F32(design.gap) / 100)
+}
 
 pub fn World.step(edit self, seconds: F32) {
   @winter.step(seconds)
@@ -26,6 +53,6 @@ pub fn World.draw(self, canvas: HTMLCanvasElement) {
   light = Light(F32(@winter.seconds), @winter.wind.speed, F32(@wind_run), pixel)
   frame.render_to_screen(black, (edit pass) => {
     pass.camera = view
-    scene.draw(edit pass, @winter, light)
+    scene.draw(edit pass, @winter, light, @plan)
   })
 }

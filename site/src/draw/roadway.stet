@@ -32,8 +32,17 @@ pub fn surface_color(at: Vec2, snow_cover: F32, light: Light) -> Rgba {
   if abs(across) > 1.5 or at.y > brow { return transparent }
   streaks = rough(vec2(across * 1.3, 34 / scale_at(at.y)))
   ruts = smoothstep(0.14, 0.03, abs(abs(abs(across) - 0.5) - 0.3))
-  dusting = smoothstep(0.4, 1, streaks + snow_cover * 0.3 + across.powi(6) * 0.3 - ruts * 0.15)
-  gravel = light.on(rgb(0.2, 0.2, 0.26) * (1 - ruts * 0.35), 0.35).mix(light.on_snow(0.4), dusting)
+  dusting = smoothstep(
+    0.4,
+    1,
+    streaks * 0.6
+      + 0.16
+      + snow_cover * exp(-abs(at.y) * 0.6) * 0.6
+      + across.powi(6) * 0.35
+      - ruts * 0.15,
+  )
+  gravel =
+    light.on(rgb(0.19, 0.25, 0.38) * (1 - ruts * 0.35), 0.35).mix(light.on_snow(0.4), dusting)
   gravel.with_alpha(
     smoothstep(1.08, 0.98, abs(across) + (streaks - 0.5) * 0.25) * saturate((brow - at.y) * 3)
   )

@@ -16,12 +16,12 @@ const houses: List<House> = [
   House { at: vec2(33.2, 6.1), color: srgb(0x2f9a78), length: -3 },
   House { at: vec2(41, 5.5), color: srgb(0xd0392c), length: 5, is_church: true },
   House { at: vec2(30.6, 4.6), color: srgb(0xe87a30), length: -2.6 },
-  House { at: vec2(44.9, 4.3), color: srgb(0x2f78c4), length: 2.8 },
-  House { at: vec2(36.6, 3.7), color: srgb(0xf2c037), length: 2.8 },
+  House { at: vec2(44.9, 4.9), color: srgb(0x2f78c4), length: 2.8 },
+  House { at: vec2(36.8, 4.3), color: srgb(0xf2c037), length: 2.8 },
   House { at: vec2(27.4, 2.5), color: srgb(0xd63c2e), length: -2.6 },
-  House { at: vec2(43.6, 1.5), color: srgb(0xd63c2e), length: 2.6 },
-  House { at: vec2(38.2, 1.1), color: srgb(0x23a0a0), length: 2.4 },
-  House { at: vec2(22.6, 1), color: srgb(0xf2c037), length: -1.6 },
+  House { at: vec2(43.6, 2.2), color: srgb(0xd63c2e), length: 2.6 },
+  House { at: vec2(38.2, 1.9), color: srgb(0x23a0a0), length: 2.4 },
+  House { at: vec2(23.2, 1.4), color: srgb(0xf2c037), length: -1.6 },
 ]
 
 const tar = rgb(0.035, 0.03, 0.04)
@@ -45,7 +45,7 @@ pub fn draw(edit pass: RenderPass, light: Light) {
 }
 
 // A house is drawn in its own units, in which its side wall is always on the right.
-fn House.units(self) -> Vec2 { vec2(shading.sign(@length), 1) * scale_at(@at.y) }
+fn House.units(self) -> Vec2 { vec2(shading.sign(@length), 1) * (scale_at(@at.y) * 0.88) }
 
 fn House.quad(self) -> Quad {
   size = if @is_church { vec2(12, 10) } else { vec2(9, 6) }
@@ -56,7 +56,7 @@ fn House.color_at(self, point: Vec2, light: Light) -> Rgba {
   at = (point - @at) / @units()
   var paint = Paint(light.pixel / @units().y)
   paint.wash(
-    light.on(gray(0.2), 0),
+    light.on(rgb(0.22, 0.3, 0.45), 0),
     smoothstep(1, 0.4, (vec2(at.x - abs(@length) / 2, at.y + 0.2) / vec2(3.8, 0.8)).length()) * 0.6,
   )
   @paint_walls(edit paint, at, light)

@@ -14,7 +14,12 @@ pub const fence_supply = 5
 // How near a fence has to be to pull it up, which is also how close two can stand.
 const arms_reach: F32 = 0.9
 
-pub type Refusal = off_the_field | on_the_road | too_close | none_left
+pub table Refusal | reason: Str {
+  off_the_field   | "That's too near the edge of the field."
+  on_the_road     | "The plough needs the road and its verges clear."
+  too_close       | "That's too near another fence."
+  none_left       | "You have no fences left. Tap one to pull it up, or let the snow bury one."
+}
 
 // `gate_lowered` runs from 0 when the road's gate is up to 1 when it's down.
 pub type Winter {
@@ -79,9 +84,9 @@ pub fn Winter.plan_fence(self, x: F32, height: F32, gap: F32) -> Fence {
   Fence { x, foot: @wind.air_at(x).surface, height, gap }
 }
 
-pub fn Winter.set_fence(edit self, x: F32, height: F32, gap: F32) {
-  if @refusal_at(x) is some(refusal) { fail refusal }
-  @fences.push(@plan_fence(x, height, gap))
+pub fn Winter.set_fence(edit self, fence: Fence) {
+  if @refusal_at(fence.x) is some(refusal) { fail refusal }
+  @fences.push(fence)
 }
 
 // Returns false if no fence is standing near x.

@@ -1,0 +1,34 @@
+// What the player has chosen, and what they've asked of the world since the last frame.
+import extra/gestures
+import ./world { Design, Order }
+
+pub var design = Design { height: 250, gap: 24 }
+
+// Where a mouse is hovering, as a share of the window's width.
+pub var hover: F32? = none
+
+var orders: List<Order> = []
+var pointers = gestures.Pointers.new()
+
+pub fn order(wanted: Order) { @orders.push(wanted) }
+pub fn take_orders() -> List<Order> { replace(edit @orders, []) }
+
+pub fn set_height(height: Int) { @design.height = height }
+pub fn set_gap(gap: Int) { @design.gap = gap }
+
+fn share_of_width(pixels: F64, event: PointerEvent) -> F32 { F32(pixels / max(event.width, 1.0)) }
+
+pub fn press(event: PointerEvent) { @pointers.press(event) }
+pub fn cancel(event: PointerEvent) { @pointers.cancel(event) }
+pub fn leave() { @hover = none }
+
+pub fn move(event: PointerEvent) {
+  motion = @pointers.move(event)
+  @hover = if motion is none and not event.touch { share_of_width(event.x, event) } else { none }
+}
+
+pub fn lift(event: PointerEvent) {
+  if @pointers.lift(event) {
+    order(:toggle_fence(share_of_width(event.x, event), @design))
+  }
+}

@@ -1,0 +1,31 @@
+// The controls along the bottom of the window.
+import ./controls
+
+pub view Toolbar() {
+  <footer class="toolbar panel">
+    <label>
+      <span>"Height " <output>"{(F64(controls.design.height) / 100).to_fixed(1)} m"</output></span>
+      <input
+        type="range"
+        aria-label="Fence height"
+        min="100"
+        max="400"
+        step="50"
+        value={controls.design.height}
+        on.input={controls.set_height(value)}
+      />
+    </label>
+    <label>
+      <span>"Gaps " <output>"{controls.design.gap} cm"</output></span>
+      <input
+        type="range"
+        aria-label="Gap width"
+        min="0"
+        max="60"
+        step="12"
+        value={controls.design.gap}
+        on.input={controls.set_gap(value)}
+      />
+    </label>
+  </footer>
+}
