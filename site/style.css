@@ -31,3 +31,25 @@ canvas { position: fixed; inset: 0; width: 100%; height: 100%; touch-action: non
 .toolbar label { width: 7.5rem; gap: 0; }
 .toolbar label span { display: flex; justify-content: space-between; }
 .toolbar output { color: #ffd08a; }
+
+.panel p, .panel dd { margin: 0; }
+.aside, .ledger dt { color: #b4c3e4; }
+
+.report, .ledger { top: 0.75rem; background: rgb(16 28 60 / 0.62); pointer-events: none; }
+
+.report { left: 0.75rem; width: 16.5rem; }
+.report h2 { margin: 0; font-size: 1.25em; color: #8df0b4; }
+.report h2.closed { color: #ff9c8e; }
+.report progress { display: block; width: 100%; height: 0.3rem; margin-block: 0.35rem; }
+.report .weather { margin-top: 0.4rem; }
+
+.ledger { right: 0.75rem; width: 12rem; display: block; }
+.ledger div { display: flex; justify-content: space-between; }
+.ledger div:last-child { margin-top: 0.2rem; padding-top: 0.2rem; border-top: 1px solid #b4c3e4; }
+
+@media (max-width: 34rem), (max-height: 30rem) {
+  .panel { padding: 0.45rem 0.6rem; font-size: 0.7rem; }
+  .report { width: min(13.5rem, 54vw); }
+  .ledger { width: min(9.5rem, 37vw); }
+  .toolbar label { width: 6rem; font-size: inherit; }
+}

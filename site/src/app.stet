@@ -4,6 +4,8 @@ import gpu
 import graphics
 import widgets/toasts
 import ./controls
+import ./panels { Ledger, RoadReport }
+import ./readout { Readout }
 import ./toolbar { Toolbar }
 import ./world { World }
 
@@ -11,6 +13,7 @@ const step_seconds = 1.0 / 60.0
 
 var screen: HTMLCanvasElement? = none
 var has_gpu: Bool? = none
+var latest: Readout? = none
 
 // A browser may take its GPU away, as after a long sleep, and then have none for a while.
 task find_gpu {
@@ -49,6 +52,7 @@ task play {
     }
 
     world.draw(canvas)
+    @latest = world.readout()
   }
 }
 
@@ -66,8 +70,10 @@ view Page() {
     ></canvas>
     if @has_gpu == false {
       <p class="panel notice">"This page needs WebGPU."</p>
-    } else {
-      <Toolbar/>
+    } else if @latest is some(readout) {
+      <RoadReport readout={readout}/>
+      <Ledger readout={readout}/>
+      <Toolbar readout={readout}/>
     }
     <toasts.ToastList/>
   </main>

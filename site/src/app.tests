@@ -72,6 +72,12 @@ test "painted houses stand on the hill" {
   expect red.r > red.g + 80 and teal.g > teal.r + 60
 }
 
+fn road_depth(tab: BrowserTab) -> F64 {
+  text = tab.texts(css(".depth"))[0]
+  text.strip_prefix("Deepest ")?.strip_suffix(" cm, limit 50.0 cm")?.to_float()
+    else panic("no depth is shown")
+}
+
 fn is_red(color: TestColor) -> Bool { color.r > 200 and color.g < 120 }
 fn is_green(color: TestColor) -> Bool { color.g > 200 and color.r < 120 }
 
@@ -81,7 +87,11 @@ test "the road starts clear under a green lamp, which turns red when the snow pa
   expect brightness(look(tab, 31.5, -2)) < brightness(look(tab, 25, -2)) - 50
   expect is_red(look(tab, 29, 0.65)) and not is_red(look(tab, 29, 0.35))
   expect is_green(look(tab, 29, 2.28)) and not is_red(look(tab, 29, 2.72))
+  expect tab.is_visible("Road open") and road_depth(tab) <= 50
+  expect tab.is_visible("Open for 100% of the winter.")
   watch(tab, 26s)
+  expect tab.is_visible("Road closed") and road_depth(tab) > 50
+  expect not tab.is_visible("Open for 100% of the winter.")
   expect is_red(look(tab, 29, 2.72)) and not is_green(look(tab, 29, 2.28))
 }
 
@@ -116,4 +126,20 @@ test "a tap sets a fence of the chosen height and gaps, and another pulls it up"
   tap(tab, 31)
   expect not is_timber(look(tab, 18, 3.88))
   expect tab.is_visible("The plough needs the road and its verges clear.")
+}
+
+fn ledger(tab: BrowserTab) -> List<Int> {
+  tab.texts(css(".ledger dd")).filter_map(text => text.replace(",", "").to_int())
+}
+
+test "the ledger on the page adds up, beside the weather and the forecast" {
+  set_time_limit(240s)
+  tab = open_world()
+  expect ledger(tab)[0] > 0 and ledger(tab)[2] == 0
+  watch(tab, 6s)
+  expect tab.texts(css(".ledger dt")) == ["Airborne", "Lying", "Counted out", "Blew in"]
+  counts = ledger(tab)
+  expect counts.all(count => count > 0) and counts[..3].sum() == counts[3]
+  expect tab.is_visible("Storm 2: 13 m/s from the west")
+  expect tab.is_visible("The next storm is due from the west.")
 }

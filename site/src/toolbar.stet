@@ -1,7 +1,8 @@
 // The controls along the bottom of the window.
 import ./controls
+import ./readout { Readout }
 
-pub view Toolbar() {
+pub view Toolbar(readout: Readout) {
   <footer class="toolbar panel">
     <label>
       <span>"Height " <output>"{(F64(controls.design.height) / 100).to_fixed(1)} m"</output></span>
@@ -27,5 +28,6 @@ pub view Toolbar() {
         on.input={controls.set_gap(value)}
       />
     </label>
+    <p class="aside supply">"{readout.fences_left.with_noun("fence", "fences")} left"</p>
   </footer>
 }

@@ -5,6 +5,7 @@ import shading { black, vec2 }
 import ./draw/camera { Camera }
 import ./draw/light { Light }
 import ./draw/scene
+import ./readout { Readout }
 import ./sim/fence { Fence }
 import ./sim/winter { Winter }
 
@@ -46,6 +47,8 @@ pub fn World.step(edit self, seconds: F32) {
   @winter.step(seconds)
   @wind_run += @winter.wind.speed * seconds
 }
+
+pub fn World.readout(self) -> Readout { Readout.of(@winter) }
 
 pub fn World.draw(self, canvas: HTMLCanvasElement) {
   (frame, view) = (graphics.Frame.new(canvas), @camera.view())

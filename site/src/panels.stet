@@ -1,0 +1,31 @@
+// The panels that report on the road, the weather and the flakes.
+import ./readout { Readout, centimeters }
+import ./rules/road
+
+pub view RoadReport(readout: Readout) {
+  <section class="panel report">
+    <h2 role="status" class.closed={readout.is_road_closed}>
+      if readout.is_road_closed { "Road closed" } else { "Road open" }
+    </h2>
+    <progress aria-label="Snow on the road" max={road.limit} value={readout.road_depth}></progress>
+    <p class="depth">
+      "Deepest {centimeters(readout.road_depth)}, limit {centimeters(road.limit)}"
+    </p>
+    <p class="aside score">"Open for {readout.percent_open}% of the winter."</p>
+    <p class="weather">{readout.weather}</p>
+    <p class="aside">{readout.forecast}</p>
+  </section>
+}
+
+pub view Ledger(readout: Readout) {
+  <dl class="panel ledger">
+    <Count label="Airborne" flakes={readout.airborne}/>
+    <Count label="Lying" flakes={readout.lying}/>
+    <Count label="Counted out" flakes={readout.counted_out}/>
+    <Count label="Blew in" flakes={readout.blown_in}/>
+  </dl>
+}
+
+view Count(label: Str, flakes: Int) {
+  <div><dt>{label}</dt><dd>{flakes.with_commas()}</dd></div>
+}
