@@ -143,3 +143,21 @@ test "the ledger on the page adds up, beside the weather and the forecast" {
   expect tab.is_visible("Storm 2: 13 m/s from the west")
   expect tab.is_visible("The next storm is due from the west.")
 }
+
+fn drag(tab: BrowserTab, from: F64, to: F64) {
+  point_at(tab, from)
+  tab.pointer_down()
+  for k in 1..=4 { point_at(tab, from + (to - from) * F64(k) / 4) }
+  tab.pointer_up()
+}
+
+test "a drag raises a gale in its own direction, which dims the sky, and sets no fence" {
+  set_time_limit(240s)
+  tab = open_world()
+  (supply, glow) = (tab.texts(css(".supply")), look(tab, 20, 7.5))
+  drag(tab, 44, 4)
+  watch(tab, 6s)
+  expect tab.is_visible("Storm 3: 28 m/s from the east")
+  expect look(tab, 20, 7.5).r < glow.r - 40
+  expect tab.texts(css(".supply")) == supply
+}

@@ -1,4 +1,5 @@
 // What the player has chosen, and what they've asked of the world since the last frame.
+import shading { Vec2, vec2 }
 import extra/gestures
 import ./world { Design, Order }
 
@@ -18,6 +19,10 @@ pub fn set_gap(gap: Int) { @design.gap = gap }
 
 fn share_of_width(pixels: F64, event: PointerEvent) -> F32 { F32(pixels / max(event.width, 1.0)) }
 
+fn in_window(event: PointerEvent) -> Vec2 {
+  vec2(share_of_width(event.x, event), F32(event.y / max(event.height, 1.0)))
+}
+
 pub fn press(event: PointerEvent) { @pointers.press(event) }
 pub fn cancel(event: PointerEvent) { @pointers.cancel(event) }
 pub fn leave() { @hover = none }
@@ -25,6 +30,9 @@ pub fn leave() { @hover = none }
 pub fn move(event: PointerEvent) {
   motion = @pointers.move(event)
   @hover = if motion is none and not event.touch { share_of_width(event.x, event) } else { none }
+  if motion is some(drag) {
+    order(:blow(in_window(event), share_of_width(drag.dx, event)))
+  }
 }
 
 pub fn lift(event: PointerEvent) {

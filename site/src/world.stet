@@ -1,22 +1,33 @@
 // A winter, with the camera that it's seen through. app.stet calls these methods.
 import browser
 import graphics
-import shading { black, vec2 }
+import shading { Vec2, black, vec2 }
 import ./draw/camera { Camera }
+import ./draw/gusts { Streak }
 import ./draw/light { Light }
 import ./draw/scene
 import ./readout { Readout }
 import ./sim/fence { Fence }
+import ./sim/wind { heading }
 import ./sim/winter { Winter }
 
 // A fence's height and the width of its gaps, in centimeters.
 pub data Design { height: Int, gap: Int }
 
-// What the player can ask for. A place is a share of the window's width.
-pub type Order = toggle_fence(place: F32, design: Design)
+// What the player can ask for. Places and distances are shares of the window's size.
+pub type Order = toggle_fence(place: F32, design: Design) | blow(at: Vec2, distance: F32)
+
+// A drag across the whole window would add this many meters a second to the wind.
+const drag_strength: F32 = 70
 
 // `wind_run` is how far the wind has traveled, in meters. `plan` is the fence that a tap would set.
-pub type World { winter: Winter, camera: Camera, wind_run: F64 = 0, plan: Fence? = none }
+pub type World {
+  winter: Winter,
+  camera: Camera,
+  wind_run: F64 = 0,
+  plan: Fence? = none,
+  streaks: List<Streak> = [],
+}
 
 pub fn World.new(seed: u32) -> World { World { winter: Winter(seed), camera: Camera() } }
 
@@ -25,10 +36,18 @@ pub fn World.resize(edit self, aspect: F32) { @camera.resize(aspect) }
 
 pub fn World.obey(edit self, order: Order) {
   match order {
+    :blow(at, distance) => @blow(@camera.to_world(at), distance)
     :toggle_fence(place, design) => if not @winter.pull_up_fence(@x_at(place)) {
       @winter.set_fence(@fence_at(place, design))
     }
   }
+}
+
+fn World.blow(edit self, at: Vec2, distance: F32) {
+  if distance == 0 { return }
+  @winter.push_wind(distance * drag_strength)
+  scatter = vec2(0, (at.x * 50).sin() * 1.5)
+  @streaks.push(Streak { at: at + scatter, speed: heading(distance) * 16 })
 }
 
 pub fn World.hover(edit self, place: F32?, design: Design) {
@@ -46,6 +65,8 @@ fn World.fence_at(self, place: F32, design: Design) -> Fence {
 pub fn World.step(edit self, seconds: F32) {
   @winter.step(seconds)
   @wind_run += @winter.wind.speed * seconds
+  for edit streak in @streaks { streak.age += seconds }
+  @streaks.retain(streak => streak.age < gusts.streak_seconds)
 }
 
 pub fn World.readout(self) -> Readout { Readout.of(@winter) }
@@ -57,5 +78,6 @@ pub fn World.draw(self, canvas: HTMLCanvasElement) {
   frame.render_to_screen(black, (edit pass) => {
     pass.camera = view
     scene.draw(edit pass, @winter, light, @plan)
+    gusts.draw(edit pass, @streaks, light)
   })
 }

@@ -49,6 +49,8 @@ pub fn Winter.step(edit self, seconds: F32) {
   @gate_lowered = (@gate_lowered + (if is_closed { seconds } else { -seconds })).clamp(0, 1)
 }
 
+pub fn Winter.push_wind(edit self, speed: F32) { @weather.push(speed) }
+
 pub fn Winter.is_road_closed(self) -> Bool { road.is_closed(@snow.pack) }
 
 // It's rounded down, so that 100 means that the road has never closed.
