@@ -67,6 +67,7 @@ view Page() {
       on.pointerup={controls.lift(event)}
       on.pointercancel={controls.cancel(event)}
       on.pointerleave={controls.leave()}
+      on.wheel={controls.turn_wheel(event)}
     ></canvas>
     if @has_gpu == false {
       <p class="panel notice">"This page needs WebGPU."</p>

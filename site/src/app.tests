@@ -161,3 +161,17 @@ test "a drag raises a gale in its own direction, which dims the sky, and sets no
   expect look(tab, 20, 7.5).r < glow.r - 40
   expect tab.texts(css(".supply")) == supply
 }
+
+test "two fingers zoom in on the road's lamp, and the wheel zooms out again" {
+  set_time_limit(240s)
+  tab = open_world()
+  tab.finger_down(css("canvas"), 580, 300, finger: 1)
+  tab.finger_down(css("canvas"), 680, 300, finger: 2)
+  tab.finger_move(css("canvas"), 780, 300, finger: 2)
+  tab.cancel_touch()
+  watch(tab, 50ms)
+  expect is_green(look(tab, 29, 2 * 2.28)) and not is_green(look(tab, 29, 2.28))
+  for _ in 0..6 { tab.scroll_by(css("canvas"), 0, 500) }
+  watch(tab, 50ms)
+  expect is_green(look(tab, 29, 2.28))
+}

@@ -30,9 +30,27 @@ pub fn leave() { @hover = none }
 pub fn move(event: PointerEvent) {
   motion = @pointers.move(event)
   @hover = if motion is none and not event.touch { share_of_width(event.x, event) } else { none }
-  if motion is some(drag) {
+  drag = motion else return
+  if drag.pointer_count > 1 {
+    move_camera(drag, event)
+  } else {
     order(:blow(in_window(event), share_of_width(drag.dx, event)))
   }
+}
+
+pub fn turn_wheel(event: PointerEvent) {
+  event.prevent_default()
+  move_camera(gestures.wheel(event, always_zooms: event.dy.abs() > event.dx.abs()), event)
+}
+
+fn move_camera(motion: gestures.Motion, event: PointerEvent) {
+  order(
+    :move_camera(
+      share_of_width(motion.x, event),
+      F32(motion.scale),
+      share_of_width(motion.dx, event),
+    )
+  )
 }
 
 pub fn lift(event: PointerEvent) {

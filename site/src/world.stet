@@ -15,7 +15,10 @@ import ./sim/winter { Winter }
 pub data Design { height: Int, gap: Int }
 
 // What the player can ask for. Places and distances are shares of the window's size.
-pub type Order = toggle_fence(place: F32, design: Design) | blow(at: Vec2, distance: F32)
+pub type Order =
+  | toggle_fence(place: F32, design: Design)
+  | blow(at: Vec2, distance: F32)
+  | move_camera(anchor: F32, scale: F32, slide: F32)
 
 // A drag across the whole window would add this many meters a second to the wind.
 const drag_strength: F32 = 70
@@ -36,6 +39,7 @@ pub fn World.resize(edit self, aspect: F32) { @camera.resize(aspect) }
 
 pub fn World.obey(edit self, order: Order) {
   match order {
+    :move_camera(anchor, scale, slide) => @camera.move(anchor, scale, slide)
     :blow(at, distance) => @blow(@camera.to_world(at), distance)
     :toggle_fence(place, design) => if not @winter.pull_up_fence(@x_at(place)) {
       @winter.set_fence(@fence_at(place, design))
