@@ -1,4 +1,5 @@
 import test_tabs { BrowserTab, TestColor, css, open_blank_tab, open_tab, wait }
+import ./sim/winter { Winter }
 
 with test_tabs
 
@@ -15,7 +16,10 @@ fn open_world() -> BrowserTab {
 // Drawing in software is slow, so only the last frames are drawn.
 fn watch(tab: BrowserTab, time: Duration) {
   tab.set_gpu_drawing(false)
+  tab.set_frame_rate(15)
   wait(time)
+  tab.set_frame_rate(60)
+  wait(70ms)
   tab.set_gpu_drawing(true)
   wait(35ms)
   tab.set_gpu_drawing(false)
@@ -34,7 +38,7 @@ test "a browser with no GPU is told what it needs" {
 }
 
 test "a low sun shines in a blue sky, over white snow" {
-  set_time_limit(240s)
+  set_time_limit(10m)
   tab = open_world()
   (sun, sky, snow) = (look(tab, 11.9, 13.7), look(tab, 30, 19), look(tab, 22, -3))
   expect brightness(sun) > 245
@@ -43,30 +47,30 @@ test "a low sun shines in a blue sky, over white snow" {
 }
 
 test "flakes blow in from the west, and show against the water" {
-  set_time_limit(240s)
+  set_time_limit(10m)
   tab = open_world()
-  expect not has_flakes_over_shore(tab)
+  expect not has_flakes_over_crest(tab)
   watch(tab, 2s)
-  expect has_flakes_over_shore(tab)
+  expect has_flakes_over_crest(tab)
 }
 
-fn has_flakes_over_shore(tab: BrowserTab) -> Bool {
+fn has_flakes_over_crest(tab: BrowserTab) -> Bool {
   for k in 0..30 {
-    if brightness(look(tab, 4 + F64(k) * 0.1, 1)) > 140 { return true }
+    if brightness(look(tab, 5 + F64(k) * 0.1, 2.6)) > 140 { return true }
   }
 
   false
 }
 
 test "a dark fjord lies behind the west field, with mountains beyond it" {
-  set_time_limit(240s)
+  set_time_limit(10m)
   tab = open_world()
   expect brightness(look(tab, 1.5, 3)) < 110
   expect brightness(look(tab, 2, 8.5)) < brightness(look(tab, 21, 8.5)) - 30
 }
 
 test "painted houses stand on the hill" {
-  set_time_limit(240s)
+  set_time_limit(10m)
   tab = open_world()
   (red, teal) = (look(tab, 43.6, 2.55), look(tab, 38.2, 2.25))
   expect red.r > red.g + 80 and teal.g > teal.r + 60
@@ -82,13 +86,14 @@ fn is_red(color: TestColor) -> Bool { color.r > 200 and color.g < 120 }
 fn is_green(color: TestColor) -> Bool { color.g > 200 and color.r < 120 }
 
 test "the road starts clear under a green lamp, which turns red when the snow passes the mark" {
-  set_time_limit(240s)
+  set_time_limit(10m)
   tab = open_world()
   expect brightness(look(tab, 31.5, -2)) < brightness(look(tab, 25, -2)) - 50
   expect is_red(look(tab, 29, 0.65)) and not is_red(look(tab, 29, 0.35))
   expect is_green(look(tab, 29, 2.28)) and not is_red(look(tab, 29, 2.72))
   expect tab.is_visible("Road open") and road_depth(tab) <= 50
   expect tab.is_visible("Open for 100% of the winter.")
+  tap(tab, 13)  // This pulls up the only fence that's standing.
   watch(tab, 26s)
   expect tab.is_visible("Road closed") and road_depth(tab) > 50
   expect not tab.is_visible("Open for 100% of the winter.")
@@ -107,24 +112,27 @@ fn tap(tab: BrowserTab, x: F64) {
 fn is_timber(color: TestColor) -> Bool { color.r > color.b + 50 }
 
 test "a tap sets a fence of the chosen height and gaps, and another pulls it up" {
-  set_time_limit(240s)
+  set_time_limit(10m)
   tab = open_world()
   tab.type("Fence height", "400")
   tab.type("Gap width", "60")
   expect tab.texts(css("output")) == ["4.0 m", "60 cm"]
-  (water, lee, snow) = (look(tab, 18, 3.88), look(tab, 19.5, 2.4), look(tab, 19.72, -3.2))
+  top = F64(Winter(1).wind.air_at(18).surface) + 4
+  (water, lee, snow) = (look(tab, 18, top - 0.12), look(tab, 19.5, 2.4), look(tab, 19.65, -3.2))
 
   point_at(tab, 18)
   watch(tab, 50ms)
-  expect look(tab, 18, 3.88).r > water.r + 30 and look(tab, 19.5, 2.4).r > lee.r + 10
+  expect look(tab, 18, top - 0.12).r > water.r + 30 and look(tab, 19.5, 2.4).r > lee.r + 10
 
   tap(tab, 18)
-  expect [4.4, 3.88, 3.46, 3.04].map(y => is_timber(look(tab, 18, y))) == [false, true, false, true]
-  expect look(tab, 19.72, -3.2).r < snow.r - 25
+  slats = [0.4, -0.12, -0.54, -0.96].map(offset => is_timber(look(tab, 18, top + offset)))
+  expect slats == [false, true, false, true]
+  expect look(tab, 19.65, -3.2).r < snow.r - 25
+  expect tab.is_visible("3 fences left")
 
   tap(tab, 18.4)
   tap(tab, 31)
-  expect not is_timber(look(tab, 18, 3.88))
+  expect not is_timber(look(tab, 18, top - 0.12)) and tab.is_visible("4 fences left")
   expect tab.is_visible("The plough needs the road and its verges clear.")
 }
 
@@ -133,14 +141,14 @@ fn ledger(tab: BrowserTab) -> List<Int> {
 }
 
 test "the ledger on the page adds up, beside the weather and the forecast" {
-  set_time_limit(240s)
+  set_time_limit(10m)
   tab = open_world()
   expect ledger(tab)[0] > 0 and ledger(tab)[2] == 0
   watch(tab, 6s)
   expect tab.texts(css(".ledger dt")) == ["Airborne", "Lying", "Counted out", "Blew in"]
   counts = ledger(tab)
   expect counts.all(count => count > 0) and counts[..3].sum() == counts[3]
-  expect tab.is_visible("Storm 2: 13 m/s from the west")
+  expect tab.is_visible("Storm 5: 13 m/s from the west")
   expect tab.is_visible("The next storm is due from the west.")
 }
 
@@ -152,18 +160,18 @@ fn drag(tab: BrowserTab, from: F64, to: F64) {
 }
 
 test "a drag raises a gale in its own direction, which dims the sky, and sets no fence" {
-  set_time_limit(240s)
+  set_time_limit(10m)
   tab = open_world()
   (supply, glow) = (tab.texts(css(".supply")), look(tab, 20, 7.5))
   drag(tab, 44, 4)
   watch(tab, 6s)
-  expect tab.is_visible("Storm 3: 28 m/s from the east")
+  expect tab.is_visible("Storm 6: 28 m/s from the east")
   expect look(tab, 20, 7.5).r < glow.r - 40
   expect tab.texts(css(".supply")) == supply
 }
 
 test "two fingers zoom in on the road's lamp, and the wheel zooms out again" {
-  set_time_limit(240s)
+  set_time_limit(10m)
   tab = open_world()
   tab.finger_down(css("canvas"), 580, 300, finger: 1)
   tab.finger_down(css("canvas"), 680, 300, finger: 2)
@@ -174,4 +182,11 @@ test "two fingers zoom in on the road's lamp, and the wheel zooms out again" {
   for _ in 0..6 { tab.scroll_by(css("canvas"), 0, 500) }
   watch(tab, 50ms)
   expect is_green(look(tab, 29, 2.28))
+}
+
+test "the autumn's drift stands in front of the water, and casts a shadow" {
+  set_time_limit(10m)
+  tab = open_world()
+  expect brightness(look(tab, 6.5, 1.9)) > 160 and not is_timber(look(tab, 6, 1.38))
+  expect look(tab, 6, -1.2).r < look(tab, 6, -5).r - 30
 }

@@ -2,6 +2,7 @@
 import ../rules/flake { column_width, field_width }
 import ../rules/road
 import ../rules/snow { Snow }
+import ./autumn
 import ./dice { Dice }
 import ./fence { Fence }
 import ./flight
@@ -26,7 +27,7 @@ pub type Winter {
   pub readonly snow: Snow,
   pub readonly weather: Weather,
   pub readonly wind: Wind,
-  pub readonly fences: List<Fence> = [],
+  pub readonly fences: List<Fence>,
   pub readonly seconds: F64 = 0,
   pub readonly gate_lowered: F32 = 0,
   seconds_closed: F64 = 0,
@@ -34,9 +35,9 @@ pub type Winter {
 }
 
 pub fn Winter.new(seed: u32) -> Winter {
-  (snow, weather) = (Snow(), Weather())
-  wind = Wind(weather.speed, 0, snow.pack, [])
-  Winter { snow, weather, wind, dice: Dice { seed } }
+  (snow, weather) = (autumn.snow(), Weather())
+  wind = Wind(weather.speed, 0, snow.pack, autumn.fences)
+  Winter { snow, weather, wind, fences: autumn.fences, dice: Dice { seed } }
 }
 
 pub fn Winter.step(edit self, seconds: F32) {

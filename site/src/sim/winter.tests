@@ -12,5 +12,24 @@ test "a fence is refused on the road, off the field, beside another, and when no
   expect not winter.pull_up_fence(40)
   expect winter.pull_up_fence(17.8)
   winter.set_fence(winter.plan_fence(40, 2, 0.2))
-  expect winter.fences.size == 5
+  expect winter.fences.size == 6  // Five are standing, and one was buried in the autumn.
+}
+
+test "a low fence is buried by its own drift, which frees another" {
+  set_time_limit(120s)
+  var winter = Winter(1)
+  expect winter.pull_up_fence(13)
+  winter.set_fence(winter.plan_fence(9, 1, 0.12))
+  expect winter.fences_left() == 4
+  pass(edit winter, 55)
+  expect winter.fences_left() == 5
+  expect not winter.pull_up_fence(20)
+}
+
+test "each storm leaves one more stripe in a fence's drift" {
+  set_time_limit(120s)
+  var winter = Winter(1)
+  pass(edit winter, 50)
+  expect winter.snow.pack.columns[140].stripes.map(stripe => Int(stripe.storm))
+    == [1, 2, 3, 4, 5, 6]
 }
