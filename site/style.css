@@ -47,6 +47,18 @@ canvas { position: fixed; inset: 0; width: 100%; height: 100%; touch-action: non
 .ledger div { display: flex; justify-content: space-between; }
 .ledger div:last-child { margin-top: 0.2rem; padding-top: 0.2rem; border-top: 1px solid #b4c3e4; }
 
+.stripes { left: 0.75rem; top: calc(70% + 1rem); width: 16.5rem; }
+.stripes header { display: flex; justify-content: space-between; align-items: center; }
+.stripes h2 { margin: 0; font-size: 1em; }
+.stripes ol { max-height: calc(30vh - 5rem); margin: 0; padding: 0; overflow-y: auto; }
+.stripes li { display: flex; align-items: center; gap: 0.5em; margin: 0; }
+.swatch { width: 1.2em; height: 0.7em; border-radius: 2px; }
+
+/* Where there's no room beside the toolbar, the stripes go under the road's report. */
+@media (max-width: 78rem) {
+  .stripes { top: 10.5rem; }
+}
+
 @media (max-width: 34rem), (max-height: 30rem) {
   .panel { padding: 0.45rem 0.6rem; font-size: 0.7rem; }
   .report { width: min(13.5rem, 54vw); }

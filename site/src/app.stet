@@ -4,7 +4,7 @@ import gpu
 import graphics
 import widgets/toasts
 import ./controls
-import ./panels { Ledger, RoadReport }
+import ./panels { Ledger, RoadReport, Stripes }
 import ./readout { Readout }
 import ./toolbar { Toolbar }
 import ./world { World }
@@ -74,6 +74,9 @@ view Page() {
     } else if @latest is some(readout) {
       <RoadReport readout={readout}/>
       <Ledger readout={readout}/>
+      if readout.layers is some(layers) {
+        <Stripes layers={layers} on.close={controls.order(:fill_cut)}/>
+      }
       <Toolbar readout={readout}/>
     }
     <toasts.ToastList/>

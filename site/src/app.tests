@@ -190,3 +190,29 @@ test "the autumn's drift stands in front of the water, and casts a shadow" {
   expect brightness(look(tab, 6.5, 1.9)) > 160 and not is_timber(look(tab, 6, 1.38))
   expect look(tab, 6, -1.2).r < look(tab, 6, -5).r - 30
 }
+
+fn is_tinted(color: TestColor, r: Int, g: Int, b: Int) -> Bool {
+  [color.r - r, color.g - g, color.b - b].all(difference => difference.abs() < 35)
+}
+
+test "a cut shows a stripe for each storm, and the fence that they buried" {
+  set_time_limit(10m)
+  tab = open_world()
+  tab.click("Cut")
+  tap(tab, 4.55)
+  expect tab.is_visible("4 stripes at the flag")
+  expect tab.texts(css(".stripes li")) == [
+    "Storm 4: 34.0 cm of crust",
+    "Storm 3: 34.5 cm of slab",
+    "Storm 2: 34.5 cm of slab",
+    "Storm 1: 49.5 cm of slab",
+  ]
+  expect is_tinted(look(tab, 4.75, 0.3), 79, 143, 208)
+    and is_tinted(look(tab, 4.75, 0.75), 251, 230, 176)
+  expect is_tinted(look(tab, 4.75, 1.1), 98, 196, 196)
+    and is_tinted(look(tab, 4.75, 1.5), 247, 249, 255)
+  expect look(tab, 6.3, 1.42).r > look(tab, 6.3, 1.42).b
+  tab.click("Fill in")
+  watch(tab, 50ms)
+  expect tab.count(css(".stripes")) == 0 and not is_tinted(look(tab, 4.75, 0.3), 79, 143, 208)
+}

@@ -3,6 +3,10 @@ import shading { Vec2, vec2 }
 import extra/gestures
 import ./world { Design, Order }
 
+// What a tap does. A drag always raises a gale.
+pub type Tool = fence | cut
+
+pub var tool = Tool.fence
 pub var design = Design { height: 250, gap: 24 }
 
 // Where a mouse is hovering, as a share of the window's width.
@@ -14,6 +18,7 @@ var pointers = gestures.Pointers.new()
 pub fn order(wanted: Order) { @orders.push(wanted) }
 pub fn take_orders() -> List<Order> { replace(edit @orders, []) }
 
+pub fn choose(chosen: Tool) { (@tool, @hover) = (chosen, none) }
 pub fn set_height(height: Int) { @design.height = height }
 pub fn set_gap(gap: Int) { @design.gap = gap }
 
@@ -29,7 +34,12 @@ pub fn leave() { @hover = none }
 
 pub fn move(event: PointerEvent) {
   motion = @pointers.move(event)
-  @hover = if motion is none and not event.touch { share_of_width(event.x, event) } else { none }
+  @hover = if @tool == :fence and motion is none and not event.touch {
+    share_of_width(event.x, event)
+  } else {
+    none
+  }
+
   drag = motion else return
   if drag.pointer_count > 1 {
     move_camera(drag, event)
@@ -54,7 +64,10 @@ fn move_camera(motion: gestures.Motion, event: PointerEvent) {
 }
 
 pub fn lift(event: PointerEvent) {
-  if @pointers.lift(event) {
-    order(:toggle_fence(share_of_width(event.x, event), @design))
+  if not @pointers.lift(event) { return }
+  place = share_of_width(event.x, event)
+  match @tool {
+    :fence => order(:toggle_fence(place, @design))
+    :cut => order(:cut(place))
   }
 }

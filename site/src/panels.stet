@@ -1,5 +1,6 @@
 // The panels that report on the road, the weather and the flakes.
-import ./readout { Readout, centimeters }
+import ./draw/cut { tint }
+import ./readout { Layer, Readout, centimeters }
 import ./rules/road
 
 pub view RoadReport(readout: Readout) {
@@ -28,4 +29,26 @@ pub view Ledger(readout: Readout) {
 
 view Count(label: Str, flakes: Int) {
   <div><dt>{label}</dt><dd>{flakes.with_commas()}</dd></div>
+}
+
+pub view Stripes(layers: [Layer], on.close) {
+  <section class="panel stripes">
+    <header>
+      <h2>"{layers.size.with_noun("stripe", "stripes")} at the flag"</h2>
+      <button class="ghost small" on.click={on.close()}>"Fill in"</button>
+    </header>
+    if layers.is_empty() { <p class="aside">"The ground is bare here."</p> }
+    <ol>
+      for layer in layers.reversed() {
+        color = tint(layer.storm)
+        <li>
+          <span
+            class="swatch"
+            style.background-color="rgb({color >> 16} {(color >> 8) & 255} {color & 255})"
+          ></span>
+          "Storm {layer.storm}: {centimeters(layer.flakes)} of {layer.grade.name}"
+        </li>
+      }
+    </ol>
+  </section>
 }

@@ -1,9 +1,13 @@
 // The figures and sentences that the page shows, all taken at one moment.
 import ./rules/flake { millimeters_deep }
 import ./rules/road
+import ./rules/snowpack { Grade, Place, Snowpack, grade_at_age }
 import ./sim/weather { Weather }
 import ./sim/winter { Winter }
 
+pub data Layer { key storm: Int, flakes: Int, grade: Grade }
+
+// Depths are in flakes. `layers` has the stripes at a cut's probe, from the ground up.
 pub data Readout {
   is_road_closed: Bool,
   road_depth: Int,
@@ -15,9 +19,10 @@ pub data Readout {
   airborne: Int,
   lying: Int,
   counted_out: Int,
+  layers: List<Layer>?,
 }
 
-pub fn Readout.of(winter: Winter) -> Readout {
+pub fn Readout.of(winter: Winter, probe: Place?) -> Readout {
   claim result.blown_in == result.airborne + result.lying + result.counted_out
   claim result.is_road_closed == (result.road_depth > road.limit)
 
@@ -33,7 +38,16 @@ pub fn Readout.of(winter: Winter) -> Readout {
     airborne: snow.airborne.size,
     lying: snow.pack.lying,
     counted_out: snow.counted_out,
+    layers: probe.map(place => layers_at(snow.pack, place)),
   }
+}
+
+fn layers_at(pack: Snowpack, place: Place) -> List<Layer> {
+  pack.columns[place].stripes.map(stripe => Layer {
+    storm: stripe.storm,
+    flakes: stripe.flakes,
+    grade: grade_at_age(pack.storm - stripe.storm),
+  })
 }
 
 fn describe(weather: Weather, storm: Int) -> Text {

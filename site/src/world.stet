@@ -3,10 +3,12 @@ import browser
 import graphics
 import shading { Vec2, black, vec2 }
 import ./draw/camera { Camera }
+import ./draw/cut { Cut }
 import ./draw/gusts { Streak }
 import ./draw/light { Light }
 import ./draw/scene
 import ./readout { Readout }
+import ./rules/flake { place_at }
 import ./sim/fence { Fence }
 import ./sim/wind { heading }
 import ./sim/winter { Winter }
@@ -17,6 +19,8 @@ pub data Design { height: Int, gap: Int }
 // What the player can ask for. Places and distances are shares of the window's size.
 pub type Order =
   | toggle_fence(place: F32, design: Design)
+  | cut(place: F32)
+  | fill_cut
   | blow(at: Vec2, distance: F32)
   | move_camera(anchor: F32, scale: F32, slide: F32)
 
@@ -29,6 +33,7 @@ pub type World {
   camera: Camera,
   wind_run: F64 = 0,
   plan: Fence? = none,
+  cut: Cut? = none,
   streaks: List<Streak> = [],
 }
 
@@ -39,6 +44,8 @@ pub fn World.resize(edit self, aspect: F32) { @camera.resize(aspect) }
 
 pub fn World.obey(edit self, order: Order) {
   match order {
+    :cut(place) => @cut = Cut { probe: place_at(@x_at(place)) }
+    :fill_cut => @cut = none
     :move_camera(anchor, scale, slide) => @camera.move(anchor, scale, slide)
     :blow(at, distance) => @blow(@camera.to_world(at), distance)
     :toggle_fence(place, design) => if not @winter.pull_up_fence(@x_at(place)) {
@@ -73,7 +80,7 @@ pub fn World.step(edit self, seconds: F32) {
   @streaks.retain(streak => streak.age < gusts.streak_seconds)
 }
 
-pub fn World.readout(self) -> Readout { Readout.of(@winter) }
+pub fn World.readout(self) -> Readout { Readout.of(@winter, @cut?.probe) }
 
 pub fn World.draw(self, canvas: HTMLCanvasElement) {
   (frame, view) = (graphics.Frame.new(canvas), @camera.view())
@@ -81,7 +88,7 @@ pub fn World.draw(self, canvas: HTMLCanvasElement) {
   light = Light(F32(@winter.seconds), @winter.wind.speed, F32(@wind_run), pixel)
   frame.render_to_screen(black, (edit pass) => {
     pass.camera = view
-    scene.draw(edit pass, @winter, light, @plan)
+    scene.draw(edit pass, @winter, light, @plan, @cut)
     gusts.draw(edit pass, @streaks, light)
   })
 }

@@ -17,23 +17,27 @@ const slant: F32 = 0.14
 const timber = rgb(0.72, 0.25, 0.06)
 const post_timber = rgb(0.15, 0.06, 0.03)
 
-pub fn draw(
-  edit pass: RenderPass,
-  fences: [Fence],
-  profile: Profile,
-  light: Light,
-  opacity: F32 = 1,
-) {
+// Draws the fences that a drift will then be drawn over. Only its turn would make a buried fence's
+// corners stick out, so it fades as the snow covers its middle.
+pub fn draw_standing(edit pass: RenderPass, fences: [Fence], profile: Profile, light: Light) {
+  pass.draw_quads(gpu.Buffer.of(fences), :premultiplied, quad, (pixel, fence) => {
+    showing = smoothstep(0.15, 0, air_at(profile, fence.x).surface - fence.top())
+    color_at(fence, pixel.position_2d(), profile, light) * showing
+  })
+}
+
+// Draws whole fences faintly, over whatever is there.
+pub fn draw_through(edit pass: RenderPass, fences: [Fence], profile: Profile, light: Light) {
   pass.draw_quads(
     gpu.Buffer.of(fences),
     :premultiplied,
-    fence => Quad.rectangle(
-      vec2(fence.x, fence.top() / 2),
-      vec2(2 * half_width + 0.4, fence.top() + 0.8),
-      0,
-    ),
-    (pixel, fence) => color_at(fence, pixel.position_2d(), profile, light) * opacity,
+    quad,
+    (pixel, fence) => color_at(fence, pixel.position_2d(), profile, light) * 0.68,
   )
+}
+
+fn quad(fence: Fence) -> Quad {
+  Quad.rectangle(vec2(fence.x, fence.top() / 2), vec2(2 * half_width + 0.4, fence.top() + 0.8), 0)
 }
 
 // How far y is outside the nearest slat.
@@ -57,9 +61,7 @@ fn color_at(fence: Fence, at: Vec2, profile: Profile, light: Light) -> Rgba {
     max(outside_slats(fence, y) - 0.01, x - half_width),
     light.on(timber * grain, 1.1 - down_slat * 0.9),
   )
-
-  // Only its turn makes a buried fence's corners stick out of the drift, so they fade away.
-  paint.color * smoothstep(0.15, 0, air_at(profile, fence.x).surface - fence.top())
+  paint.color
 }
 
 pub fn draw_shadows(edit pass: RenderPass, fences: [Fence], profile: Profile, light: Light) {
@@ -102,5 +104,5 @@ pub fn draw_plan(edit pass: RenderPass, plan: Fence, profile: Profile, light: Li
     },
   )
 
-  draw(edit pass, [plan], profile, light, opacity: 0.5)
+  draw_through(edit pass, [plan], profile, light)
 }

@@ -1,0 +1,104 @@
+// A cut through the snow, whose face shows the stripes and whatever is buried there.
+import gpu
+import graphics { RenderPass }
+import shading { Quad, Rgb, Rgba, Vec2, abs, gray, mix, rgb, saturate, srgb, vec2, white }
+import ../rules/column { Stripe }
+import ../rules/flake { column_width, meters_deep, middle_of }
+import ../rules/snowpack { Place, Snowpack, column_count }
+import ./light { Light }
+import ./shapes { Paint, box, cell_random }
+
+// A cut reaches this many columns to each side of its probe.
+const reach = 70
+
+const tints: [u32; 6] = [0xf6c1cf, 0x4f8fd0, 0xfbe6b0, 0x62c4c4, 0xf7f9ff, 0x9d8fdc]
+
+// The color that marks a storm's stripe, as CSS writes it.
+pub fn tint(storm: Int) -> u32 { tints[storm.floor_mod(tints.size)] }
+
+pub data Cut { probe: Place }
+
+pub fn Cut.west(self) -> Place { max(@probe - reach, 0) }
+pub fn Cut.east(self) -> Place { min(@probe + reach, column_count - 1) }
+
+// Where a stripe begins and ends in one column, in meters above the ground.
+data Span { bottom: F32, top: F32 }
+
+// One storm's stripe, from the middle of a column at x to the middle of the next.
+data Band { x: F32, west: Span, east: Span, color: Rgb }
+
+// Goes down through a column's stripes.
+type Digger { stripes: [Stripe], depth: Int }
+
+fn Digger.next_storm(self) -> Int { @stripes.last()?.storm else 0 }
+
+// The span is empty if the storm left nothing here.
+fn Digger.dig(edit self, storm: Int) -> Span {
+  top = meters_deep(@depth)
+  if @stripes.last() is some(stripe) and stripe.storm == storm {
+    @depth -= stripe.flakes
+    @stripes = @stripes[..@stripes.size - 1]
+  }
+
+  Span { bottom: meters_deep(@depth), top }
+}
+
+fn bands_at(pack: Snowpack, place: Int) -> List<Band> {
+  var west = Digger { stripes: pack.columns[place].stripes, depth: pack.depth(place) }
+  var east = Digger { stripes: pack.columns[place + 1].stripes, depth: pack.depth(place + 1) }
+  var bands = List<Band>()
+  while west.depth > 0 or east.depth > 0 {
+    storm = max(west.next_storm(), east.next_storm())
+    bands.push(Band {
+      x: middle_of(place),
+      west: west.dig(storm),
+      east: east.dig(storm),
+      color: srgb(tint(storm)),
+    })
+  }
+
+  bands
+}
+
+pub fn Cut.draw_face(self, edit pass: RenderPass, pack: Snowpack, light: Light) {
+  var bands = List<Band>()
+  for place in @west()..@east() { bands.append(bands_at(pack, place)) }
+  pass.draw_quads(
+    gpu.Buffer.of(bands),
+    :alpha,
+    band => band.quad(light),
+    (pixel, band) => band.color_at(pixel.position_2d(), light),
+  )
+}
+
+fn Band.quad(self, light: Light) -> Quad {
+  (bottom, top) = (min(@west.bottom, @east.bottom), max(@west.top, @east.top))
+  Quad.rectangle(
+    vec2(@x + column_width / 2, (bottom + top) / 2),
+    vec2(column_width, top - bottom + light.pixel * 2),
+    0,
+  )
+}
+
+// The face is kept bright after dark, so that its stripes can still be told apart.
+fn Band.color_at(self, at: Vec2, light: Light) -> Rgba {
+  below_top = mix(@west.top, @east.top, (at.x - @x) / column_width) - at.y
+  grain = 0.93 + cell_random(at * 16) * 0.1 - saturate(below_top * 2) * 0.14
+  (@color * light.on_snow(0.8).mix(white, 0.5) * grain).with_alpha(light.coverage(-below_top))
+}
+
+// A flagged rod stands in the column whose stripes the page lists.
+pub fn Cut.draw_probe(self, edit pass: RenderPass, pack: Snowpack, light: Light) {
+  pass.draw_quads(
+    gpu.Buffer.of([vec2(middle_of(@probe), meters_deep(pack.depth(@probe)) + 1.1)]),
+    :premultiplied,
+    tip => Quad.rectangle(vec2(tip.x, tip.y / 2), vec2(1.6, tip.y + 0.2), 0),
+    (pixel, tip) => {
+      at = pixel.position_2d() - tip
+      var paint = Paint(light.pixel)
+      paint.fill(box(at, vec2(0, -tip.y / 2), vec2(0.025, tip.y / 2)), gray(0.02))
+      paint.fill(max(abs(at.y + 0.22) - (0.7 - at.x) * 0.3, -at.x), rgb(1, 0.55, 0.05))
+      paint.color
+    },
+  )
+}
