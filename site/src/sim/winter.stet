@@ -6,6 +6,7 @@ import ./autumn
 import ./dice { Dice }
 import ./fence { Fence }
 import ./flight
+import ./traffic { Traffic }
 import ./weather { Weather }
 import ./wind { Wind }
 
@@ -28,6 +29,7 @@ pub type Winter {
   pub readonly weather: Weather,
   pub readonly wind: Wind,
   pub readonly fences: List<Fence>,
+  pub readonly traffic: Traffic,
   pub readonly seconds: F64 = 0,
   pub readonly gate_lowered: F32 = 0,
   seconds_closed: F64 = 0,
@@ -37,7 +39,7 @@ pub type Winter {
 pub fn Winter.new(seed: u32) -> Winter {
   (snow, weather) = (autumn.snow(), Weather())
   wind = Wind(weather.speed, 0, snow.pack, autumn.fences)
-  Winter { snow, weather, wind, fences: autumn.fences, dice: Dice { seed } }
+  Winter { snow, weather, wind, fences: autumn.fences, traffic: Traffic(), dice: Dice { seed } }
 }
 
 pub fn Winter.step(edit self, seconds: F32) {
@@ -45,6 +47,7 @@ pub fn Winter.step(edit self, seconds: F32) {
   if @weather.step(edit @dice, seconds) { @snow.begin_storm() }
   @wind = Wind(@weather.speed, F32(@seconds), @snow.pack, @fences)
   flight.step(edit @snow, edit @dice, @wind, @fences, seconds)
+  @traffic.step(edit @snow, edit @dice, @weather, seconds)
   is_closed = @is_road_closed()
   if is_closed { @seconds_closed += seconds }
   @gate_lowered = (@gate_lowered + (if is_closed { seconds } else { -seconds })).clamp(0, 1)

@@ -1,0 +1,91 @@
+// The trucks that use the road, and the plough that clears it once a storm has closed it. A
+// vehicle's position is its height in the picture, and it crosses the drifts at 0.
+import shading { vec2 }
+import ../rules/flake { Flake }
+import ../rules/road
+import ../rules/snow { Snow }
+import ./dice { Dice }
+import ./weather { Weather }
+import ./wind { heading }
+
+pub const hilltop: F32 = 7
+pub const out_of_sight: F32 = -17
+const stop_line: F32 = 0.6
+
+const chute = vec2(32, 3)
+const flakes_a_second: F32 = 1800
+
+// The plough goes round again if snow slides back as fast as it's thrown.
+const longest_shift: F32 = 12
+
+pub type Plough = parked | coming(y: F32) | clearing(seconds_left: F32) | leaving(y: F32)
+
+// `trips` is how many trucks have got through.
+pub type Traffic {
+  pub readonly truck: F32 = 3,
+  pub readonly trips: Int = 0,
+  plough: Plough = :parked,
+}
+
+pub fn Traffic.new() -> Traffic { Traffic {} }
+
+pub fn Traffic.plough_position(self) -> F32? {
+  match @plough {
+    :parked => none
+    :coming(y) | :leaving(y) => y
+    :clearing(_) => stop_line
+  }
+}
+
+pub fn Traffic.step(edit self, edit snow: Snow, edit dice: Dice, weather: Weather, seconds: F32) {
+  is_closed = road.is_closed(snow.pack)
+  @truck = next_position(@truck, is_closed, seconds)
+  if @truck < out_of_sight { (@truck, @trips) = (hilltop, @trips + 1) }
+
+  @plough = match @plough {
+    :parked => if is_closed and not weather.is_stormy { :coming(hilltop) } else { :parked }
+    :coming(y) => if y > stop_line {
+      :coming(drive(y, seconds * 2.5))
+    } else {
+      :clearing(longest_shift)
+    }
+    :clearing(left) => {
+      is_clear = clear(edit snow, edit dice, heading(weather.speed), seconds)
+      if is_clear or left <= 0 { :leaving(stop_line) } else { :clearing(left - seconds) }
+    }
+    :leaving(y) => if y > out_of_sight { :leaving(drive(y, seconds)) } else { :parked }
+  }
+}
+
+// A vehicle seems to go faster as it comes nearer.
+fn drive(y: F32, seconds: F32) -> F32 { y - (0.2 + (9 - y).powi(2) * 0.016) * seconds }
+
+fn next_position(truck: F32, is_closed: Bool, seconds: F32) -> F32 {
+  ahead = drive(truck, seconds)
+  if is_closed and truck >= stop_line { max(ahead, stop_line) } else { ahead }
+}
+
+// Throws snow downwind, from wherever there's most to move. Returns true once there's none.
+fn clear(edit snow: Snow, edit dice: Dice, downwind: F32, seconds: F32) -> Bool {
+  for _ in 0..dice.round(flakes_a_second * seconds) {
+    var worst = road.start
+    for place in road.start - road.verge..road.end + road.verge {
+      if excess(snow, place) > excess(snow, worst) { worst = place }
+    }
+
+    if excess(snow, worst) <= 0 { return true }
+    velocity = vec2(downwind * dice.between(16, 25), dice.between(13, 18))
+    snow.plough(worst, Flake {
+      at: chute + velocity * (dice.roll() * seconds),
+      velocity,
+      weight: dice.between(0.85, 1),
+    })
+  }
+
+  false
+}
+
+// The road is cleared to the ground, and its verges are left as slopes.
+fn excess(snow: Snow, place: Int) -> Int {
+  snow.pack.depth(place) - 8 * max(max(road.start - place, place - road.end + 1), 0)
+}

@@ -1,0 +1,37 @@
+import shading { Vec2 }
+
+// One column of the road is 60 cm deep, and so is one in the field.
+fn blocked() -> Snow {
+  var snow = Snow()
+  for k in 0..240 {
+    snow.blow_in(Flake { at: Vec2.zero(), velocity: Vec2.zero(), weight: 0 })
+    snow.settle(0, if k < 120 { 300 } else { 100 })
+  }
+
+  snow
+}
+
+fn run(edit snow: Snow, is_stormy: Bool) -> Traffic {
+  var traffic = Traffic(), weather = Weather(), dice = Dice { seed: 1 }
+  for _ in 0..(if is_stormy { 10 } else { 250 }) { _ = weather.step(edit dice, 0.1) }
+  for _ in 0..300 { traffic.step(edit snow, edit dice, weather, 0.1) }
+  traffic
+}
+
+test "trucks pass on an open road" {
+  var snow = Snow()
+  expect run(edit snow, is_stormy: true).trips == 2
+}
+
+test "in a storm, a truck waits at a closed road, and the plough stays at home" {
+  var snow = blocked()
+  traffic = run(edit snow, is_stormy: true)
+  expect traffic.truck == stop_line and traffic.trips == 0 and snow.pack.lying == 240
+}
+
+test "in a lull, the plough throws the road's snow into the air, and leaves the field's" {
+  var snow = blocked()
+  traffic = run(edit snow, is_stormy: false)
+  expect (snow.pack.depth(300), snow.pack.depth(100), snow.airborne.size) == (0, 120, 120)
+  expect traffic.trips > 0 and traffic.plough_position() is none
+}
