@@ -85,7 +85,7 @@ fn road_depth(tab: BrowserTab) -> F64 {
 fn is_red(color: TestColor) -> Bool { color.r > 200 and color.g < 120 }
 fn is_green(color: TestColor) -> Bool { color.g > 200 and color.r < 120 }
 
-test "the road starts clear under a green lamp, which turns red when the snow passes the mark" {
+test "with no fence, a storm closes the road, and a truck waits until the plough has cleared it" {
   set_time_limit(10m)
   tab = open_world()
   expect brightness(look(tab, 31.5, -2)) < brightness(look(tab, 25, -2)) - 50
@@ -94,10 +94,17 @@ test "the road starts clear under a green lamp, which turns red when the snow pa
   expect tab.is_visible("Road open") and road_depth(tab) <= 50
   expect tab.is_visible("Open for 100% of the winter.")
   tap(tab, 13)  // This pulls up the only fence that's standing.
-  watch(tab, 26s)
+  watch(tab, 20s)
   expect tab.is_visible("Road closed") and road_depth(tab) > 50
   expect not tab.is_visible("Open for 100% of the winter.")
   expect is_red(look(tab, 29, 2.72)) and not is_green(look(tab, 29, 2.28))
+  (truck, boom) = (look(tab, 30.1, 1.6), look(tab, 31.85, 1.26))
+  expect truck.r > truck.b + 80 and boom.r > boom.b + 80
+
+  watch(tab, 4s)
+  expect tab.is_visible("Road open") and is_green(look(tab, 29, 2.28))
+  plough = look(tab, 32, 1.6)
+  expect plough.r > plough.b + 100
 }
 
 fn point_at(tab: BrowserTab, x: F64) { tab.point_at(css("canvas"), x * 20, 300) }
