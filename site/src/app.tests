@@ -223,3 +223,12 @@ test "a cut shows a stripe for each storm, and the fence that they buried" {
   watch(tab, 50ms)
   expect tab.count(css(".stripes")) == 0 and not is_tinted(look(tab, 4.75, 0.3), 79, 143, 208)
 }
+
+test "a fox sets off across the field" {
+  set_time_limit(10m)
+  tab = open_world()
+  back = F64(Winter(1).wind.air_at(20.5).surface) + 0.5
+  expect look(tab, 20.5, back).r > look(tab, 20.5, back).b + 100
+  watch(tab, 1s)
+  expect look(tab, 20.5, back).r <= look(tab, 20.5, back).b
+}

@@ -5,6 +5,7 @@ import ../rules/flake { place_at }
 import ../rules/road
 import ../sim/fence { Fence }
 import ../sim/winter { Winter }
+import ./animal
 import ./coast
 import ./cut { Cut }
 import ./fences
@@ -25,6 +26,7 @@ pub fn draw(edit pass: RenderPass, winter: Winter, light: Light, plan: Fence?, o
   fences.draw_standing(edit pass, winter.fences, profile, light)
   pass.fill_with_alpha(:alpha, pixel => ground.drift_color(pixel.position_2d(), profile, light))
   if opened is some(cut) { draw_cut(edit pass, cut, winter, profile, light) }
+  animal.draw_fox(edit pass, winter.fox, profile, light)
   roadway.draw_gate(edit pass, gate, light)
   if plan is some(fence) { fences.draw_plan(edit pass, fence, profile, light) }
   flakes.draw(edit pass, winter.snow.airborne, light)

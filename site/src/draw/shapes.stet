@@ -1,6 +1,6 @@
 // Tools for shaders: distances to simple shapes, which are negative inside them, and kinds of
 // noise.
-import shading { Rgb, Rgba, Vec2, floor, noise, random, saturate, transparent, vec2 }
+import shading { Rgb, Rgba, Vec2, floor, mix, noise, random, saturate, transparent, vec2 }
 
 // One pixel of a picture that's built up from shapes, each over the last. `color` is premultiplied,
 // and `pixel` is the pixel's size in the shapes' units.
@@ -23,9 +23,14 @@ pub fn box(at: Vec2, center: Vec2, half_size: Vec2) -> F32 {
 
 pub fn disc(at: Vec2, center: Vec2, radius: F32) -> F32 { (at - center).length() - radius }
 
-pub fn stroke(at: Vec2, from: Vec2, to: Vec2, radius: F32) -> F32 {
+// A line with round ends, whose radius changes evenly along it.
+pub fn cone(at: Vec2, from: Vec2, to: Vec2, from_radius: F32, to_radius: F32) -> F32 {
   along = saturate((at - from).dot(to - from) / (to - from).length_squared())
-  disc(at, from.mix(to, along), radius)
+  disc(at, from.mix(to, along), mix(from_radius, to_radius, along))
+}
+
+pub fn stroke(at: Vec2, from: Vec2, to: Vec2, radius: F32) -> F32 {
+  cone(at, from, to, radius, radius)
 }
 
 // Noise at three scales, from 0 to 1.

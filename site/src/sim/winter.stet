@@ -6,6 +6,7 @@ import ./autumn
 import ./dice { Dice }
 import ./fence { Fence }
 import ./flight
+import ./fox { Fox }
 import ./traffic { Traffic }
 import ./weather { Weather }
 import ./wind { Wind }
@@ -30,6 +31,7 @@ pub type Winter {
   pub readonly wind: Wind,
   pub readonly fences: List<Fence>,
   pub readonly traffic: Traffic,
+  pub readonly fox: Fox = Fox {},
   pub readonly seconds: F64 = 0,
   pub readonly gate_lowered: F32 = 0,
   seconds_closed: F64 = 0,
@@ -48,6 +50,7 @@ pub fn Winter.step(edit self, seconds: F32) {
   @wind = Wind(@weather.speed, F32(@seconds), @snow.pack, @fences)
   flight.step(edit @snow, edit @dice, @wind, @fences, seconds)
   @traffic.step(edit @snow, edit @dice, @weather, seconds)
+  @fox.step(edit @dice, @wind, @weather.is_stormy, seconds)
   is_closed = @is_road_closed()
   if is_closed { @seconds_closed += seconds }
   @gate_lowered = (@gate_lowered + (if is_closed { seconds } else { -seconds })).clamp(0, 1)
