@@ -31,6 +31,23 @@ canvas { position: fixed; inset: 0; width: 100%; height: 100%; touch-action: non
 .toolbar label { width: 7.5rem; gap: 0; }
 .toolbar label span { display: flex; justify-content: space-between; }
 .toolbar output { color: #ffd08a; }
+.toolbar .segmented { background: rgb(255 255 255 / 0.1); }
+.toolbar button { color: inherit; }
+.toolbar button[aria-pressed="true"] { background: #f2a03c; color: #101c3c; }
+.buttons { display: flex; gap: 0.15rem; }
+
+.hint {
+  position: absolute;
+  bottom: calc(100% + 0.5rem);
+  padding: 0.35em 1em;
+  border-radius: 1em;
+  background: #fff6e4;
+  box-shadow: 0 1px 6px rgb(16 28 60 / 0.3);
+  color: #101c3c;
+  font-size: 1.1em;
+  text-align: center;
+  pointer-events: none;
+}
 
 .panel p, .panel dd { margin: 0; }
 .aside, .ledger dt { color: #b4c3e4; }
@@ -41,6 +58,7 @@ canvas { position: fixed; inset: 0; width: 100%; height: 100%; touch-action: non
 .report h2 { margin: 0; font-size: 1.25em; color: #8df0b4; }
 .report h2.closed { color: #ff9c8e; }
 .report progress { display: block; width: 100%; height: 0.3rem; margin-block: 0.35rem; }
+.report progress, .report progress::-webkit-progress-bar { background: rgb(255 255 255 / 0.15); }
 .report .weather { margin-top: 0.4rem; }
 
 .ledger { right: 0.75rem; width: 12rem; display: block; }

@@ -2,8 +2,11 @@
 import browser
 import gpu
 import graphics
+import widgets/dialog
 import widgets/toasts
+import widgets/tooltips
 import ./controls
+import ./help
 import ./panels { Ledger, RoadReport, Stripes }
 import ./readout { Readout }
 import ./toolbar { Toolbar }
@@ -45,9 +48,9 @@ task play {
       world.obey(order) catch refusal { toasts.show(refusal.reason) }
     }
 
-    world.hover(controls.hover, controls.design)
+    world.hover(if controls.tool == :fence { controls.aim } else { none }, controls.design)
     while unspent >= step_seconds {
-      world.step(F32(step_seconds))
+      for _ in 0..controls.pace.steps { world.step(F32(step_seconds)) }
       unspent -= step_seconds
     }
 
@@ -57,7 +60,7 @@ task play {
 }
 
 view Page() {
-  <main class="dark">
+  <main class="dark" on.keydown={help.press_key(event)}>
     <canvas
       role="img"
       aria-label="Snow blows across the fields and the road of an Arctic village, under a low sun."
@@ -79,6 +82,9 @@ view Page() {
       }
       <Toolbar readout={readout}/>
     }
+    <help.Help/>
+    <dialog.ConfirmDialog/>
     <toasts.ToastList/>
+    <tooltips.Tooltips/>
   </main>
 }

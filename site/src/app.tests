@@ -232,3 +232,33 @@ test "a fox sets off across the field" {
   watch(tab, 1s)
   expect look(tab, 20.5, back).r <= look(tab, 20.5, back).b
 }
+
+test "the winter can be paused, hurried and begun again" {
+  set_time_limit(10m)
+  tab = open_world()
+  tab.click("Pause")
+  before = ledger(tab)[3]
+  wait(1s)
+  expect ledger(tab)[3] == before
+
+  // This storm brings about 750 flakes a second.
+  tab.click("Hurry")
+  wait(1s)
+  expect 2100 < ledger(tab)[3] - before < 2500
+
+  tab.click("Pause")
+  tab.click("New winter")
+  tab.click("Start")
+  wait(50ms)
+  expect ledger(tab)[0] == 0 and ledger(tab)[3] < before
+}
+
+test "the keys set a fence and open the help" {
+  set_time_limit(10m)
+  tab = open_world()
+  expect tab.count(css(".hint")) == 1
+  for key in ["a", "a", "s", "?"] { tab.press(key) }
+  wait(50ms)
+  tab.click("Back to the snow")
+  expect tab.is_visible("3 fences left") and tab.count(css(".hint")) == 0
+}

@@ -6,19 +6,38 @@ import ./world { Design, Order }
 // What a tap does. A drag always raises a gale.
 pub type Tool = fence | cut
 
+pub table Pace | steps: Int {
+  paused       | 0
+  normal       | 1
+  fast         | 3
+}
+
+pub var pace = Pace.normal
+pub var has_played = false
 pub var tool = Tool.fence
 pub var design = Design { height: 250, gap: 24 }
 
-// Where a mouse is hovering, as a share of the window's width.
-pub var hover: F32? = none
+// Where the mouse or the keys are pointing, as a share of the window's width.
+pub var aim: F32? = none
 
 var orders: List<Order> = []
 var pointers = gestures.Pointers.new()
 
-pub fn order(wanted: Order) { @orders.push(wanted) }
+pub fn order(wanted: Order) {
+  @orders.push(wanted)
+  @has_played = true
+}
+
+// The page calls this once in each frame.
 pub fn take_orders() -> List<Order> { replace(edit @orders, []) }
 
-pub fn choose(chosen: Tool) { (@tool, @hover) = (chosen, none) }
+pub fn choose(chosen: Tool) { @tool = chosen }
+
+pub fn toggle_pace(chosen: Pace) {
+  @pace = if @pace == chosen { :normal } else { chosen }
+}
+
+pub fn move_aim(distance: F32) { @aim = ((@aim else 0.5) + distance).clamp(0, 1) }
 pub fn set_height(height: Int) { @design.height = height }
 pub fn set_gap(gap: Int) { @design.gap = gap }
 
@@ -30,15 +49,11 @@ fn in_window(event: PointerEvent) -> Vec2 {
 
 pub fn press(event: PointerEvent) { @pointers.press(event) }
 pub fn cancel(event: PointerEvent) { @pointers.cancel(event) }
-pub fn leave() { @hover = none }
+pub fn leave() { @aim = none }
 
 pub fn move(event: PointerEvent) {
   motion = @pointers.move(event)
-  @hover = if @tool == :fence and motion is none and not event.touch {
-    share_of_width(event.x, event)
-  } else {
-    none
-  }
+  @aim = if motion is none and not event.touch { share_of_width(event.x, event) } else { none }
 
   drag = motion else return
   if drag.pointer_count > 1 {
@@ -64,8 +79,10 @@ fn move_camera(motion: gestures.Motion, event: PointerEvent) {
 }
 
 pub fn lift(event: PointerEvent) {
-  if not @pointers.lift(event) { return }
-  place = share_of_width(event.x, event)
+  if @pointers.lift(event) { use_tool(share_of_width(event.x, event)) }
+}
+
+pub fn use_tool(place: F32) {
   match @tool {
     :fence => order(:toggle_fence(place, @design))
     :cut => order(:cut(place))

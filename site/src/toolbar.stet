@@ -1,10 +1,17 @@
 // The controls along the bottom of the window.
 import icons { Icon }
+import widgets/dialog
 import ./controls { Tool }
+import ./help
 import ./readout { Readout }
 
 pub view Toolbar(readout: Readout) {
   <footer class="toolbar panel">
+    if not controls.has_played {
+      <p class="hint">
+        "Keep the road open. Tap a field to set a fence, and drag to raise a gale."
+      </p>
+    }
     <div class="segmented" role="group" aria-label="What a tap does">
       <ToolButton tool={:fence}><Icon name={icons.fence}/>"Fence"</ToolButton>
       <ToolButton tool={:cut}><Icon name={icons.shovel}/>"Cut"</ToolButton>
@@ -34,9 +41,43 @@ pub view Toolbar(readout: Readout) {
       />
     </label>
     <p class="aside supply">"{readout.fences_left.with_noun("fence", "fences")} left"</p>
+    <div class="buttons">
+      <IconButton
+        label="Pause"
+        aria-pressed={controls.pace == :paused}
+        on.click={controls.toggle_pace(:paused)}
+      >
+        <Icon name={icons.pause}/>
+      </IconButton>
+      <IconButton
+        label="Hurry"
+        aria-pressed={controls.pace == :fast}
+        on.click={controls.toggle_pace(:fast)}
+      >
+        <Icon name={icons.fast_forward}/>
+      </IconButton>
+      <IconButton label="New winter" on.click={await start_over()}>
+        <Icon name={icons.rotate_ccw}/>
+      </IconButton>
+      <IconButton label="Help" on.click={help.open()}><Icon name={icons.info}/></IconButton>
+    </div>
   </footer>
 }
 
 view ToolButton(tool: Tool, children: view()) {
   <button aria-pressed={controls.tool == tool} on.click={controls.choose(tool)}>children()</button>
+}
+
+view IconButton(label: Str, children: view(), ...button) {
+  <button class="ghost icon" aria-label={label} data-tip={label} ...>children()</button>
+}
+
+fn start_over() {
+  if await dialog.confirm(
+    "Start a new winter?",
+    detail: "Your fences and drifts will be gone.",
+    accept: "Start",
+  ) {
+    controls.order(:new_winter(u32.wrap(Random.below(1_000_000_000))))
+  }
 }

@@ -21,6 +21,7 @@ pub type Order =
   | toggle_fence(place: F32, design: Design)
   | cut(place: F32)
   | fill_cut
+  | new_winter(seed: u32)
   | blow(at: Vec2, distance: F32)
   | move_camera(anchor: F32, scale: F32, slide: F32)
 
@@ -44,6 +45,7 @@ pub fn World.resize(edit self, aspect: F32) { @camera.resize(aspect) }
 
 pub fn World.obey(edit self, order: Order) {
   match order {
+    :new_winter(seed) => (@winter, @cut) = (Winter(seed), none)
     :cut(place) => @cut = Cut { probe: place_at(@x_at(place)) }
     :fill_cut => @cut = none
     :move_camera(anchor, scale, slide) => @camera.move(anchor, scale, slide)

@@ -1,0 +1,62 @@
+// The keyboard's shortcuts, and the dialog that explains the game.
+import shading { vec2 }
+import widgets/dialog
+import widgets/shortcuts { Command }
+import ./controls
+
+type Action = aim(F32) | use_tool | gale(F32) | choose(controls.Tool) | pace(controls.Pace) | help
+
+const commands: List<Command<Action>> = [
+  Command { id: :choose(:fence), label: "Choose the fence", keys: "f" },
+  Command { id: :choose(:cut), label: "Choose the cut", keys: "c" },
+  Command { id: :aim(-0.02), label: "Aim further west", keys: "a" },
+  Command { id: :aim(0.02), label: "Aim further east", keys: "d" },
+  Command { id: :use_tool, label: "Set, pull up or cut there", keys: "s" },
+  Command { id: :gale(-0.1), label: "Blow toward the west", keys: "q" },
+  Command { id: :gale(0.1), label: "Blow toward the east", keys: "e" },
+  Command { id: :pace(:paused), label: "Pause or go on", keys: "p" },
+  Command { id: :help, label: "Show this help", keys: "?" },
+]
+
+var listener = shortcuts.Listener()
+var is_open = false
+
+pub fn open() { @is_open = true }
+
+pub fn press_key(event: KeyEvent) {
+  action = @listener.press(event, commands) else return
+  match action {
+    :aim(distance) => controls.move_aim(distance)
+    :use_tool => controls.use_tool(controls.aim else 0.5)
+    :gale(distance) => controls.order(:blow(vec2(0.5, 0.5), distance))
+    :choose(tool) => controls.choose(tool)
+    :pace(pace) => controls.toggle_pace(pace)
+    :help => open()
+  }
+}
+
+pub view Help() {
+  if @is_open {
+    <dialog.Dialog aria-label="How to play" on.close={@is_open = false}>
+      <h2 tabindex="-1" autofocus>"Snow Fence Winter"</h2>
+      <p>
+        "Make the blowing snow drop in the fields. The road closes if any of it passes the red line."
+      </p>
+      <p>
+        <b>"Tap"</b>
+        " to set a fence, or to pull one up. A solid fence piles a short, steep drift, and wide gaps lay a long, low one. A buried fence stops working, so set another."
+      </p>
+      <p>
+        <b>"Drag"</b> " to raise a gale, or against the wind to calm it. Scroll or pinch to zoom."
+      </p>
+      <p>
+        <b>"Cut"</b>
+        " a drift to see its storms. Each stripe hardens from powder to crust, slab and ice."
+      </p>
+      <shortcuts.Sheet commands={commands}/>
+      <footer>
+        <button class="primary" on.click={@is_open = false}>"Back to the snow"</button>
+      </footer>
+    </dialog.Dialog>
+  }
+}
