@@ -31,24 +31,23 @@ task find_gpu {
   }
 }
 
+// The whole winter is kept on the CPU, so it only has to wait while there's no GPU.
 task play {
-  run while @has_gpu == true and @screen is some(canvas)
+  run while @screen is some(canvas)
 
   var world = World.new(1)
   var last_frame = await Window.next_frame(), unspent = step_seconds / 4.0
   loop {
     now = await Window.next_frame()
+    elapsed = (now - replace(edit last_frame, now)) / 1000.0
+    if @has_gpu != true { continue }
+
+    graphics.resize_to_display(canvas, most_pixels: 2_500_000)
+    world.resize(F32(canvas.width) / F32(max(canvas.height, 1)))
+    pass_input(edit world)
 
     // Steps are all the same length. A hidden tab gets no frames, so the gap is limited.
-    unspent = min(unspent + (now - last_frame) / 1000.0, 4.25 * step_seconds)
-    last_frame = now
-    graphics.resize_to_display(canvas)
-    world.resize(F32(canvas.width) / F32(max(canvas.height, 1)))
-    for order in controls.take_orders() {
-      world.obey(order) catch refusal { toasts.show(refusal.reason) }
-    }
-
-    world.hover(if controls.tool == :fence { controls.aim } else { none }, controls.design)
+    unspent = min(unspent + elapsed, 4.25 * step_seconds)
     while unspent >= step_seconds {
       for _ in 0..controls.pace.steps { world.step(F32(step_seconds)) }
       unspent -= step_seconds
@@ -57,6 +56,14 @@ task play {
     world.draw(canvas)
     @latest = world.readout()
   }
+}
+
+fn pass_input(edit world: World) {
+  for order in controls.take_orders() {
+    world.obey(order) catch refusal { toasts.show(refusal.reason) }
+  }
+
+  world.hover(if controls.tool == :fence { controls.aim } else { none }, controls.design)
 }
 
 view Page() {

@@ -262,3 +262,12 @@ test "the keys set a fence and open the help" {
   tab.click("Back to the snow")
   expect tab.is_visible("3 fences left") and tab.count(css(".hint")) == 0
 }
+
+test "the winter outlasts the loss of the GPU" {
+  set_time_limit(10m)
+  tab = open_world()
+  tap(tab, 18)
+  tab.lose_gpu(missing_for: 1s)
+  watch(tab, 3s)
+  expect tab.is_visible("3 fences left") and is_green(look(tab, 29, 2.28))
+}
