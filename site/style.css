@@ -16,6 +16,8 @@ canvas { position: fixed; inset: 0; width: 100%; height: 100%; touch-action: non
   user-select: none;
 }
 
+dialog { background: #16244a; }
+
 .notice { top: 40%; left: 50%; translate: -50%; }
 
 .toolbar {
@@ -62,6 +64,7 @@ canvas { position: fixed; inset: 0; width: 100%; height: 100%; touch-action: non
 .report .weather { margin-top: 0.4rem; }
 
 .ledger { right: 0.75rem; width: 12rem; display: block; }
+.ledger dt { font-size: inherit; }
 .ledger div { display: flex; justify-content: space-between; }
 .ledger div:last-child { margin-top: 0.2rem; padding-top: 0.2rem; border-top: 1px solid #b4c3e4; }
 

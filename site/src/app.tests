@@ -101,7 +101,7 @@ test "with no fence, a storm closes the road, and a truck waits until the plough
   (truck, boom) = (look(tab, 30.1, 1.6), look(tab, 31.85, 1.26))
   expect truck.r > truck.b + 80 and boom.r > boom.b + 80
 
-  watch(tab, 4s)
+  watch(tab, 6s)
   expect tab.is_visible("Road open") and is_green(look(tab, 29, 2.28))
   plough = look(tab, 32, 1.6)
   expect plough.r > plough.b + 100
@@ -152,7 +152,7 @@ test "the ledger on the page adds up, beside the weather and the forecast" {
   tab = open_world()
   expect ledger(tab)[0] > 0 and ledger(tab)[2] == 0
   watch(tab, 6s)
-  expect tab.texts(css(".ledger dt")) == ["Airborne", "Lying", "Counted out", "Blew in"]
+  expect tab.texts(css(".ledger dt")) == ["Flakes airborne", "Lying", "Counted out", "Blew in"]
   counts = ledger(tab)
   expect counts.all(count => count > 0) and counts[..3].sum() == counts[3]
   expect tab.is_visible("Storm 5: 13 m/s from the west")
@@ -217,7 +217,7 @@ test "a cut shows a stripe for each storm, and the fence that they buried" {
   expect is_tinted(look(tab, 4.75, 0.3), 79, 143, 208)
     and is_tinted(look(tab, 4.75, 0.75), 251, 230, 176)
   expect is_tinted(look(tab, 4.75, 1.1), 98, 196, 196)
-    and is_tinted(look(tab, 4.75, 1.5), 247, 249, 255)
+    and is_tinted(look(tab, 4.75, 1.5), 185, 226, 251)
   expect look(tab, 6.3, 1.42).r > look(tab, 6.3, 1.42).b
   tab.click("Fill in")
   watch(tab, 50ms)

@@ -20,7 +20,7 @@ pub view RoadReport(readout: Readout) {
 
 pub view Ledger(readout: Readout) {
   <dl class="panel ledger">
-    <Count label="Airborne" flakes={readout.airborne}/>
+    <Count label="Flakes airborne" flakes={readout.airborne}/>
     <Count label="Lying" flakes={readout.lying}/>
     <Count label="Counted out" flakes={readout.counted_out}/>
     <Count label="Blew in" flakes={readout.blown_in}/>

@@ -91,6 +91,6 @@ pub fn World.draw(self, canvas: HTMLCanvasElement) {
   frame.render_to_screen(black, (edit pass) => {
     pass.camera = view
     scene.draw(edit pass, @winter, light, @plan, @cut)
-    gusts.draw(edit pass, @streaks, light)
+    gusts.draw_streaks(edit pass, @streaks)
   })
 }

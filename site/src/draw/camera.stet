@@ -6,11 +6,11 @@ import ../rules/flake { field_width }
 const narrowest_view: F32 = 14
 
 // A tall window shows only part of the field, so that it isn't all sky.
-const tallest_view: F32 = 54
+const tallest_view: F32 = 64
 const share_above_ground: F32 = 0.7
 
 // `aspect` is the window's width over its height.
-pub type Camera { middle: F32 = 24, width: F32 = field_width, aspect: F32 = 1.6 }
+pub type Camera { middle: F32 = 22, width: F32 = field_width, aspect: F32 = 1.6 }
 
 pub fn Camera.new() -> Camera { Camera {} }
 

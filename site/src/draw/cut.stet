@@ -11,7 +11,7 @@ import ./shapes { Paint, box, cell_random }
 // A cut reaches this many columns to each side of its probe.
 const reach = 70
 
-const tints: [u32; 6] = [0xf6c1cf, 0x4f8fd0, 0xfbe6b0, 0x62c4c4, 0xf7f9ff, 0x9d8fdc]
+const tints: [u32; 6] = [0xf6c1cf, 0x4f8fd0, 0xfbe6b0, 0x62c4c4, 0xb9e2fb, 0x9d8fdc]
 
 // The color that marks a storm's stripe, as CSS writes it.
 pub fn tint(storm: Int) -> u32 { tints[storm.floor_mod(tints.size)] }

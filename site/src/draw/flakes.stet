@@ -5,7 +5,7 @@ import shading { Quad, Rgba, Vec2, fract, gray, mix, smoothstep, vec2 }
 import ../rules/flake { Flake }
 import ../sim/flight { cloud_base }
 import ./light { Light }
-import ./shapes { stroke }
+import ./shapes { cone }
 
 // A flake is smeared over the way that it comes in this long, as it would be in a photograph.
 const shutter_seconds: F32 = 0.018
@@ -31,8 +31,8 @@ fn quad(flake: Flake, light: Light) -> Quad {
 
 fn color_at(flake: Flake, pixel: Fragment, light: Light) -> Rgba {
   coverage =
-    light.coverage(stroke(pixel.position_2d(), tail(flake), flake.at, radius(flake, light)))
+    light.coverage(cone(pixel.position_2d(), tail(flake), flake.at, 0, radius(flake, light)))
   below_clouds = smoothstep(cloud_base, cloud_base - 3, flake.at.y)
-  blur = 1 + flake.velocity.length() * 0.06
-  (light.on_snow(0.8) + gray(0.25)).with_alpha(coverage * below_clouds / blur)
+  blur = 1 + flake.velocity.length() * 0.035
+  (light.on_snow(0.8) + gray(0.3)).with_alpha(coverage * below_clouds / blur)
 }

@@ -41,7 +41,7 @@ pub fn tundra_exposure(at: Vec2, profile: Profile, light: Light) -> F32 {
   carved = on_land + vec2(0, noise(on_land * 0.7) * 1.6)
   relief = (rough(carved) - rough(carved + vec2(0.03, 0.16))) * 1.1
   sheen = exp(-((at.x - light.sun_at.x) / (11 * scale_at(at.y))).powi(2))
-  saturate(0.42 + sheen * 0.36 + relief + at.y * 0.015)
+  saturate(0.5 + sheen * 0.36 + relief + at.y * 0.015)
     * (1 - drift_shadow(at, profile, light) * 0.85)
 }
 
@@ -76,6 +76,6 @@ pub fn drift_color(at: Vec2, profile: Profile, light: Light) -> Rgba {
   facing_sun = -slope * smoothstep(-7, 7, light.sun_at.x - at.x).mul_add(2, -1)
   ripples = rough(vec2(at.x * 0.55, (at.y - air.surface * 0.6) * 4.5)) - 0.5
   glow = exp(-below_crest * 9) * 0.6 + exp(-below_crest * 0.9) * 0.36
-  exposure = saturate(0.14 + glow + facing_sun * 0.55 + ripples * 0.24) + sparkle(at, light)
-  light.on_snow(exposure).with_alpha(coverage)
+  exposure = saturate(0.3 + glow + facing_sun * 0.5 + ripples * 0.3) + sparkle(at, light)
+  (light.on_snow(exposure) + light.colors.shade * (glow * light.dusk)).with_alpha(coverage)
 }

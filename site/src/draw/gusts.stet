@@ -11,11 +11,13 @@ pub const streak_seconds: F32 = 1.2
 // `speed` is positive toward the east.
 pub data Streak { at: Vec2, speed: F32, age: F32 = 0 }
 
-pub fn draw(edit pass: RenderPass, streaks: [Streak], light: Light) {
+pub fn draw_veils(edit pass: RenderPass, light: Light) {
   if light.storm > 0 {
     pass.fill_with_alpha(:alpha, pixel => veil(pixel.position_2d(), light))
   }
+}
 
+pub fn draw_streaks(edit pass: RenderPass, streaks: [Streak]) {
   pass.draw_quads(
     gpu.Buffer.of(streaks),
     :alpha,

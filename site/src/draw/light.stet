@@ -28,8 +28,8 @@ const midnight = Palette {
   high_sky: srgb(0x060b28),
   mid_sky: srgb(0x16245c),
   low_sky: srgb(0x6a4884),
-  sun: srgb(0x86465a),
-  shade: srgb(0x4c609e),
+  sun: srgb(0x96626e),
+  shade: srgb(0x4f6cae),
 }
 
 fn Palette.mix(self, other: Palette, t: F32) -> Palette {

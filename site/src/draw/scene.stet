@@ -11,6 +11,7 @@ import ./cut { Cut }
 import ./fences
 import ./flakes
 import ./ground { Profile }
+import ./gusts
 import ./light { Light }
 import ./roadway { Gate }
 import ./vehicles
@@ -39,6 +40,7 @@ fn draw_land(edit pass: RenderPass, winter: Winter, profile: Profile, light: Lig
   pass.fill_with_alpha(:alpha, pixel => roadway.surface_color(pixel.position_2d(), cover, light))
   village.draw(edit pass, light)
   fences.draw_shadows(edit pass, winter.fences, profile, light)
+  gusts.draw_veils(edit pass, light)
 }
 
 fn draw_cut(edit pass: RenderPass, cut: Cut, winter: Winter, profile: Profile, light: Light) {

@@ -102,7 +102,7 @@ fn paint_window(edit paint: Paint, at: Vec2, half_width: F32, light: Light) {
   pane = vec2(half_width, half_width + 0.05) / 2
   paint.fill(
     box(at.abs(), pane + 0.015, pane - 0.015),
-    rgb(0.02, 0.03, 0.07).mix(lamplight, max(light.dusk, light.storm * 0.7)),
+    rgb(0.02, 0.03, 0.07).mix(lamplight, max(light.dusk, smoothstep(0.45, 0.6, light.storm))),
   )
 }
 

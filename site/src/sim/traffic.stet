@@ -74,7 +74,7 @@ fn clear(edit snow: Snow, edit dice: Dice, downwind: F32, seconds: F32) -> Bool 
     }
 
     if excess(snow, worst) <= 0 { return true }
-    velocity = vec2(downwind * dice.between(16, 25), dice.between(13, 18))
+    velocity = vec2(downwind * dice.between(22, 36), dice.between(16, 22))
     snow.plough(worst, Flake {
       at: chute + velocity * (dice.roll() * seconds),
       velocity,

@@ -10,7 +10,7 @@ const lee_slope: F32 = 0.24
 const lee_calm: F32 = 0.75
 
 // The houses along the road slow the wind, which is why snow drops there if nothing else stops it.
-const village_calm: F32 = 0.6
+const village_calm: F32 = 0.88
 
 // The air over one column. It's slowed by the share `calm`, from the snow's surface up to `roof`.
 pub data Air { surface: F32, slope: F32, roof: F32, calm: F32 = 0 }
@@ -57,7 +57,7 @@ fn shelter_behind_drifts(edit columns: [Air], speed: F32) {
 fn shelter_by_village(edit columns: [Air]) {
   middle = middle_of((road.start + road.end) / 2)
   for place, edit air in columns {
-    air.add_shelter(1.5 * smoothstep(5, 1, (middle_of(place) - middle).abs()), village_calm)
+    air.add_shelter(2.6 * smoothstep(7, 2, (middle_of(place) - middle).abs()), village_calm)
   }
 }
 

@@ -17,10 +17,14 @@ pub const fence_supply = 5
 // How near a fence has to be to pull it up, which is also how close two can stand.
 const arms_reach: F32 = 0.9
 
+// Without this limit, fence upon fence would raise the drifts out of the picture.
+const deepest_footing: F32 = 4
+
 pub table Refusal | reason: Str {
   off_the_field   | "That's too near the edge of the field."
   on_the_road     | "The plough needs the road and its verges clear."
   too_close       | "That's too near another fence."
+  too_deep        | "The snow is too deep there to anchor a fence."
   none_left       | "You have no fences left. Tap one to pull it up, or let the snow bury one."
 }
 
@@ -84,6 +88,7 @@ pub fn Winter.refusal_at(self, x: F32) -> Refusal? {
   }
 
   if @standing_fence_near(x) is not none { return :too_close }
+  if @wind.air_at(x).surface > deepest_footing { return :too_deep }
   if @fences_left() == 0 { return :none_left }
   none
 }

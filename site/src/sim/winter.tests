@@ -1,5 +1,8 @@
+import shading { Vec2 }
+import ../rules/flake { Flake }
+
 fn pass(edit winter: Winter, seconds: Int) {
-  for _ in 0..seconds * 30 { winter.step(1.0 / 30.0) }
+  for _ in 0..seconds * 60 { winter.step(1.0 / 60.0) }
 }
 
 test "a fence is refused on the road, off the field, beside another, and when none are left" {
@@ -16,7 +19,7 @@ test "a fence is refused on the road, off the field, beside another, and when no
 }
 
 test "a low fence is buried by its own drift, which frees another" {
-  set_time_limit(120s)
+  set_time_limit(5m)
   var winter = Winter(1)
   expect winter.pull_up_fence(13)
   winter.set_fence(winter.plan_fence(9, 1, 0.12))
@@ -27,9 +30,32 @@ test "a low fence is buried by its own drift, which frees another" {
 }
 
 test "each storm leaves one more stripe in a fence's drift" {
-  set_time_limit(120s)
+  set_time_limit(5m)
   var winter = Winter(1)
   pass(edit winter, 50)
   expect winter.snow.pack.columns[140].stripes.map(stripe => Int(stripe.storm))
     == [1, 2, 3, 4, 5, 6]
+}
+
+test "a full gale closes an unfenced road" {
+  set_time_limit(5m)
+  var winter = Winter(1)
+  expect winter.pull_up_fence(13)
+  for _ in 0..3 {
+    winter.push_wind(50)
+    pass(edit winter, 6)
+  }
+
+  expect winter.is_road_closed()
+}
+
+test "a fence is refused on a drift that's over four meters deep" {
+  var winter = Winter(1)
+  for _ in 0..820 {
+    winter.snow.blow_in(Flake { at: Vec2.zero(), velocity: Vec2.zero(), weight: 0 })
+    winter.snow.settle(0, 200)
+  }
+
+  winter.step(0.01)
+  expect winter.refusal_at(20.05) == :too_deep
 }
