@@ -25,6 +25,8 @@ pub data Readout {
 pub fn Readout.of(winter: Winter, probe: Place?) -> Readout {
   claim result.blown_in == result.airborne + result.lying + result.counted_out
   claim result.is_road_closed == (result.road_depth > road.limit)
+  claim result.is_road_closed
+    == any place in road.start..road.end { winter.snow.pack.depth(place) > road.limit }
 
   snow = winter.snow
   Readout {
@@ -43,6 +45,11 @@ pub fn Readout.of(winter: Winter, probe: Place?) -> Readout {
 }
 
 fn layers_at(pack: Snowpack, place: Place) -> List<Layer> {
+  claim result.size == pack.columns[place].stripes.size
+  claim every k, stripe in pack.columns[place].stripes {
+    result[k].storm == stripe.storm and result[k].flakes == stripe.flakes
+  }
+
   pack.columns[place].stripes.map(stripe => Layer {
     storm: stripe.storm,
     flakes: stripe.flakes,

@@ -14,13 +14,27 @@ pub type Snow {
 
 pub fn Snow.new() -> Snow { Snow { pack: Snowpack() } }
 
-pub fn Snow.begin_storm(edit self) { @pack.begin_storm() }
+spec fn Snow.same_totals(self, other: Snow) -> Bool {
+  @blown_in == other.blown_in and @counted_out == other.counted_out
+}
+
+pub fn Snow.begin_storm(edit self) {
+  claim @pack.storm == old @pack.storm + 1 and identical(@pack.columns, old @pack.columns)
+  claim @same_totals(old self)
+
+  @pack.begin_storm()
+}
 
 // Gives an airborne flake a new position and velocity.
-pub fn Snow.steer(edit self, index: Size, moved: Flake) { @airborne[index] = moved }
+pub fn Snow.steer(edit self, index: Size, moved: Flake) {
+  claim identical(@pack, old @pack) and @same_totals(old self)
+
+  @airborne[index] = moved
+}
 
 pub fn Snow.blow_in(edit self, arrival: Flake) {
   claim @blown_in == old @blown_in + 1 and @airborne.size == old @airborne.size + 1
+  claim identical(@pack, old @pack)
 
   @airborne.push(arrival)
   @blown_in += 1
@@ -40,6 +54,8 @@ pub fn Snow.strike(edit self, index: Size, kicked: Flake) {
     identical(self, old self)
   }
 
+  claim @same_totals(old self)
+
   place = place_at(@airborne[index].at.x)
   grade = @pack.top_grade(place) else return
   if @airborne[index].blow() <= grade.hardness { return }
@@ -51,7 +67,7 @@ pub fn Snow.strike(edit self, index: Size, kicked: Flake) {
 pub fn Snow.settle(edit self, index: Size, place: Place) {
   claim @pack.depth(place) == old @pack.depth(place) + 1 and @pack.differs_only_at(old @pack, place)
   claim @pack.columns[place].top_storm() == @pack.storm
-  claim @airborne.size == old @airborne.size - 1
+  claim @airborne.size == old @airborne.size - 1 and @same_totals(old self)
 
   // Snow that a fence drops in a field never shuts the road, and more snow never opens it.
   claim if place < road.start or place >= road.end {
@@ -82,7 +98,7 @@ pub fn Snow.count_out(edit self, index: Size) -> Bool {
 pub fn Snow.plough(edit self, place: Place, thrown: Flake) {
   require road.start - road.verge <= place < road.end + road.verge and @pack.depth(place) > 0
   claim @pack.depth(place) == old @pack.depth(place) - 1 and @pack.differs_only_at(old @pack, place)
-  claim @airborne.size == old @airborne.size + 1
+  claim @airborne.size == old @airborne.size + 1 and @same_totals(old self)
 
   @pack.remove_top(place)
   @airborne.push(thrown)
