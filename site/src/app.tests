@@ -219,6 +219,9 @@ test "a cut shows a stripe for each storm, and the fence that they buried" {
   expect is_tinted(look(tab, 4.75, 1.1), 98, 196, 196)
     and is_tinted(look(tab, 4.75, 1.5), 185, 226, 251)
   expect look(tab, 6.3, 1.42).r > look(tab, 6.3, 1.42).b
+  flag = look(tab, 4.75, 2.4)
+  expect flag.r > flag.b + 150
+
   tab.click("Fill in")
   watch(tab, 50ms)
   expect tab.count(css(".stripes")) == 0 and not is_tinted(look(tab, 4.75, 0.3), 79, 143, 208)
@@ -270,4 +273,16 @@ test "the winter outlasts the loss of the GPU" {
   tab.lose_gpu(missing_for: 1s)
   watch(tab, 3s)
   expect tab.is_visible("3 fences left") and is_green(look(tab, 29, 2.28))
+}
+
+test "at midnight the sun touches the horizon, under an aurora, and the windows are lit" {
+  set_time_limit(10m)
+  tab = open_world()
+  expect brightness(look(tab, 23.75, 2.38)) < 150
+  tab.click("Hurry")
+  watch(tab, 32s)
+  expect brightness(look(tab, 21.4, 7.15)) > 225 and brightness(look(tab, 11.9, 13.7)) < 170
+  expect [14.0, 15.0, 16.0, 17.0].any(y => look(tab, 20, y).g > look(tab, 20, y).r + 30)
+  window = look(tab, 23.75, 2.38)
+  expect window.r > 230 and window.r > window.b + 60
 }

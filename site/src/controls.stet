@@ -69,13 +69,8 @@ pub fn turn_wheel(event: PointerEvent) {
 }
 
 fn move_camera(motion: gestures.Motion, event: PointerEvent) {
-  order(
-    :move_camera(
-      share_of_width(motion.x, event),
-      F32(motion.scale),
-      share_of_width(motion.dx, event),
-    )
-  )
+  (anchor, slide) = (share_of_width(motion.x, event), share_of_width(motion.dx, event))
+  order(:move_camera(anchor, F32(motion.scale), slide))
 }
 
 pub fn lift(event: PointerEvent) {

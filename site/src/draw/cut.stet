@@ -84,7 +84,10 @@ fn Band.quad(self, light: Light) -> Quad {
 fn Band.color_at(self, at: Vec2, light: Light) -> Rgba {
   below_top = mix(@west.top, @east.top, (at.x - @x) / column_width) - at.y
   grain = 0.93 + cell_random(at * 16) * 0.1 - saturate(below_top * 2) * 0.14
-  (@color * light.on_snow(0.8).mix(white, 0.5) * grain).with_alpha(light.coverage(-below_top))
+
+  // The tints repeat, so a pale seam parts each stripe from the next.
+  tinted = @color.mix(white, light.coverage(below_top - light.pixel) * 0.35)
+  (tinted * light.on_snow(0.8).mix(white, 0.5) * grain).with_alpha(light.coverage(-below_top))
 }
 
 // A flagged rod stands in the column whose stripes the page lists.

@@ -32,20 +32,11 @@ pub fn surface_color(at: Vec2, snow_cover: F32, light: Light) -> Rgba {
   if abs(across) > 1.5 or at.y > brow { return transparent }
   streaks = rough(vec2(across * 1.3, 34 / scale_at(at.y)))
   ruts = smoothstep(0.14, 0.03, abs(abs(abs(across) - 0.5) - 0.3))
-  dusting = smoothstep(
-    0.4,
-    1,
-    streaks * 0.6
-      + 0.16
-      + snow_cover * exp(-abs(at.y) * 0.6) * 0.6
-      + across.powi(6) * 0.35
-      - ruts * 0.15,
-  )
-  gravel =
-    light.on(rgb(0.19, 0.25, 0.38) * (1 - ruts * 0.35), 0.35).mix(light.on_snow(0.4), dusting)
-  gravel.with_alpha(
-    smoothstep(1.08, 0.98, abs(across) + (streaks - 0.5) * 0.25) * saturate((brow - at.y) * 3)
-  )
+  drifted = snow_cover * exp(at.y * 0.6) * step(at.y, 0)
+  dusting = smoothstep(0.24, 0.84, (streaks + drifted) * 0.6 + across.powi(6) * 0.35 - ruts * 0.15)
+  gravel = light.on(rgb(0.19, 0.25, 0.38) * (1 - ruts * 0.35), 0.35)
+  inside = smoothstep(1.08, 0.98, abs(across) + (streaks - 0.5) * 0.25)
+  gravel.mix(light.on_snow(0.4), dusting).with_alpha(inside * saturate((brow - at.y) * 3))
 }
 
 // `lowered` runs from 0 when the gate is up to 1 when it's down.

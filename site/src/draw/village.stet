@@ -55,22 +55,16 @@ fn House.quad(self) -> Quad {
 fn House.color_at(self, point: Vec2, light: Light) -> Rgba {
   at = (point - @at) / @units()
   var paint = Paint(light.pixel / @units().y)
-  paint.wash(
-    light.on(rgb(0.22, 0.3, 0.45), 0),
-    smoothstep(1, 0.4, (vec2(at.x - abs(@length) / 2, at.y + 0.2) / vec2(3.8, 0.8)).length()) * 0.6,
-  )
+  from_middle = at - vec2(abs(@length) / 2, 0)
+  shadow = smoothstep(1, 0.4, ((from_middle + vec2(0, 0.2)) / vec2(3.8, 0.8)).length())
+  paint.wash(light.on(rgb(0.22, 0.3, 0.45), 0), shadow * 0.6)
   @paint_walls(edit paint, at, light)
   @paint_roof(edit paint, at, light)
   if @is_church { @paint_steeple(edit paint, at, light) }
 
   // Snow is banked against the walls, and after dark the windows shine on it.
-  paint.fill(
-    max(
-      at.y - 0.14 - sin(at.x * 2 + @at.x) * 0.08,
-      box(at, vec2(abs(@length) / 2, 0.2), vec2(1.5 + abs(@length) / 2, 0.22)),
-    ),
-    light.on(gray(0.6), 0.1),
-  )
+  bank = box(from_middle, vec2(0, 0.2), vec2(1.5 + abs(@length) / 2, 0.22))
+  paint.fill(max(bank, at.y - 0.14 - sin(at.x * 2 + @at.x) * 0.08), light.on(gray(0.6), 0.1))
   spill =
     lamplight * (smoothstep(2.5, 0, (at - vec2(0.4, 1.1)).length()).powi(2) * light.dusk * 0.25)
   haze = light.hazed(paint.color.rgb(), @at.y * 0.035)
@@ -95,15 +89,10 @@ fn House.paint_walls(self, edit paint: Paint, at: Vec2, light: Light) {
 }
 
 fn paint_window(edit paint: Paint, at: Vec2, half_width: F32, light: Light) {
-  paint.fill(
-    box(at, Vec2.zero(), vec2(half_width + 0.07, half_width + 0.12)),
-    light.on(gray(0.85), 0.5),
-  )
   pane = vec2(half_width, half_width + 0.05) / 2
-  paint.fill(
-    box(at.abs(), pane + 0.015, pane - 0.015),
-    rgb(0.02, 0.03, 0.07).mix(lamplight, max(light.dusk, smoothstep(0.45, 0.6, light.storm))),
-  )
+  lit = max(smoothstep(0, 0.2, light.dusk), smoothstep(0.45, 0.6, light.storm))
+  paint.fill(box(at, Vec2.zero(), pane * 2 + 0.07), light.on(gray(0.85), 0.5))
+  paint.fill(box(at.abs(), pane + 0.015, pane - 0.015), rgb(0.02, 0.03, 0.07).mix(lamplight, lit))
 }
 
 fn House.paint_roof(self, edit paint: Paint, at: Vec2, light: Light) {

@@ -12,8 +12,8 @@ fn blocked() -> Snow {
 }
 
 fn run(edit snow: Snow, is_stormy: Bool) -> Traffic {
-  var traffic = Traffic(), weather = Weather(), dice = Dice { seed: 1 }
-  for _ in 0..(if is_stormy { 10 } else { 250 }) { _ = weather.step(edit dice, 0.1) }
+  var traffic = Traffic(), weather = Weather(1), dice = Dice { seed: 1 }
+  for _ in 0..(if is_stormy { 10 } else { 250 }) { _ = weather.step(0.1) }
   for _ in 0..300 { traffic.step(edit snow, edit dice, weather, 0.1) }
   traffic
 }

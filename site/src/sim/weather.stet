@@ -12,20 +12,22 @@ const storm_begins_at: F32 = 7
 const storm_ends_at: F32 = 4
 
 // The wind eases toward `goal` for `seconds_left`. `forecast` is the goal of the next storm.
+// It has its own dice, so that a fence can't change which storms come.
 pub type Weather {
   pub readonly speed: F32 = 12,
   pub readonly is_stormy: Bool = false,
   pub readonly forecast: F32 = 16,
   goal: F32 = 13,
   seconds_left: F32 = 16,
+  dice: Dice,
 }
 
-pub fn Weather.new() -> Weather { Weather {} }
+pub fn Weather.new(seed: u32) -> Weather { Weather { dice: Dice { seed } } }
 
 // Returns true if a new storm has begun.
-pub fn Weather.step(edit self, edit dice: Dice, seconds: F32) -> Bool {
+pub fn Weather.step(edit self, seconds: F32) -> Bool {
   @seconds_left -= seconds
-  if @seconds_left <= 0 { @turn(edit dice) }
+  if @seconds_left <= 0 { @turn() }
   @speed += (@goal - @speed) * seconds * 0.9
 
   was_stormy = @is_stormy
@@ -34,12 +36,12 @@ pub fn Weather.step(edit self, edit dice: Dice, seconds: F32) -> Bool {
 }
 
 // Most storms come from the west.
-fn Weather.turn(edit self, edit dice: Dice) {
+fn Weather.turn(edit self) {
   if @goal.abs() > breeze {
-    (@goal, @seconds_left) = (breeze * heading(@goal), dice.between(14, 18))
+    (@goal, @seconds_left) = (breeze * heading(@goal), @dice.between(14, 18))
   } else {
-    (@goal, @seconds_left) = (@forecast, dice.between(16, 24))
-    @forecast = dice.between(12, 19) * (if dice.roll() < 0.22 { -1 } else { 1 })
+    (@goal, @seconds_left) = (@forecast, @dice.between(16, 24))
+    @forecast = @dice.between(12, 19) * (if @dice.roll() < 0.22 { -1 } else { 1 })
   }
 }
 

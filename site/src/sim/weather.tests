@@ -1,19 +1,19 @@
 // Returns how many storms began.
 fn pass(edit weather: Weather, seconds: Int) -> Int {
-  var dice = Dice { seed: 1 }, storms = 0
-  for _ in 0..seconds * 60 { storms += Int(weather.step(edit dice, 1.0 / 60.0)) }
+  var storms = 0
+  for _ in 0..seconds * 60 { storms += Int(weather.step(1.0 / 60.0)) }
   storms
 }
 
 test "storms and lulls take turns by themselves" {
-  var weather = Weather()
+  var weather = Weather(1)
   expect pass(edit weather, 10) == 1 and weather.is_stormy
   expect pass(edit weather, 15) == 0 and not weather.is_stormy
   expect pass(edit weather, 15) == 1 and weather.is_stormy
 }
 
 test "a gale that's raised in a lull is a new storm, and blows itself out" {
-  var weather = Weather()
+  var weather = Weather(1)
   _ = pass(edit weather, 22)
   weather.push(-500)
   expect pass(edit weather, 6) == 1 and -28 <= weather.speed < -27
@@ -21,7 +21,7 @@ test "a gale that's raised in a lull is a new storm, and blows itself out" {
 }
 
 test "feeding a storm doesn't make it a new one, but turning it round does" {
-  var weather = Weather()
+  var weather = Weather(1)
   _ = pass(edit weather, 1)
   weather.push(10)
   expect pass(edit weather, 3) == 0

@@ -12,7 +12,7 @@ import ./weather { Weather }
 import ./wind { Wind }
 
 // This many fences can stand at once. Those that are buried don't count.
-pub const fence_supply = 5
+const fence_supply = 5
 
 // How near a fence has to be to pull it up, which is also how close two can stand.
 const arms_reach: F32 = 0.9
@@ -43,14 +43,14 @@ pub type Winter {
 }
 
 pub fn Winter.new(seed: u32) -> Winter {
-  (snow, weather) = (autumn.snow(), Weather())
+  (snow, weather) = (autumn.snow(), Weather(seed))
   wind = Wind(weather.speed, 0, snow.pack, autumn.fences)
   Winter { snow, weather, wind, fences: autumn.fences, traffic: Traffic(), dice: Dice { seed } }
 }
 
 pub fn Winter.step(edit self, seconds: F32) {
   @seconds += seconds
-  if @weather.step(edit @dice, seconds) { @snow.begin_storm() }
+  if @weather.step(seconds) { @snow.begin_storm() }
   @wind = Wind(@weather.speed, F32(@seconds), @snow.pack, @fences)
   flight.step(edit @snow, edit @dice, @wind, @fences, seconds)
   @traffic.step(edit @snow, edit @dice, @weather, seconds)
@@ -76,7 +76,7 @@ pub fn Winter.fences_left(self) -> Int {
   max(fence_supply - @fences.count(fence => @is_standing(fence)), 0)
 }
 
-pub fn Winter.standing_fence_near(self, x: F32) -> Size? {
+fn Winter.standing_fence_near(self, x: F32) -> Size? {
   @fences.find_where(fence => @is_standing(fence) and (fence.x - x).abs() < arms_reach)
 }
 
