@@ -89,7 +89,7 @@ test "with no fence, a storm closes the road, and a truck waits until the plough
   set_time_limit(10m)
   tab = open_world()
   expect brightness(look(tab, 31.5, -2)) < brightness(look(tab, 25, -2)) - 50
-  expect is_red(look(tab, 29, 0.65)) and not is_red(look(tab, 29, 0.35))
+  expect is_red(look(tab, 29, 0.525)) and not is_red(look(tab, 29, 0.475))
   expect is_green(look(tab, 29, 2.28)) and not is_red(look(tab, 29, 2.72))
   expect tab.is_visible("Road open") and road_depth(tab) <= 50
   expect tab.is_visible("Open for 100% of the winter.")
@@ -150,7 +150,7 @@ fn ledger(tab: BrowserTab) -> List<Int> {
 test "the ledger on the page adds up, beside the weather and the forecast" {
   set_time_limit(10m)
   tab = open_world()
-  expect ledger(tab)[0] > 0 and ledger(tab)[2] == 0
+  expect 0 < ledger(tab)[0] < 300 and ledger(tab)[1] > 50_000 and ledger(tab)[2] == 0
   watch(tab, 6s)
   expect tab.texts(css(".ledger dt")) == ["Flakes airborne", "Lying", "Counted out", "Blew in"]
   counts = ledger(tab)
@@ -219,6 +219,8 @@ test "a cut shows a stripe for each storm, and the fence that they buried" {
   expect is_tinted(look(tab, 4.75, 1.1), 98, 196, 196)
     and is_tinted(look(tab, 4.75, 1.5), 185, 226, 251)
   expect look(tab, 6.3, 1.42).r > look(tab, 6.3, 1.42).b
+  expect tab.attribute(css(".stripes li:last-child .swatch"), "style")
+    == "background-color: rgb(79, 143, 208);"
   flag = look(tab, 4.75, 2.4)
   expect flag.r > flag.b + 150
 
