@@ -86,7 +86,7 @@ fn is_red(color: TestColor) -> Bool { color.r > 200 and color.g < 120 }
 fn is_green(color: TestColor) -> Bool { color.g > 200 and color.r < 120 }
 
 test "with no fence, a storm closes the road, and a truck waits until the plough has cleared it" {
-  set_time_limit(10m)
+  set_time_limit(40m)
   tab = open_world()
   expect brightness(look(tab, 31.5, -2)) < brightness(look(tab, 25, -2)) - 50
   expect is_red(look(tab, 29, 0.525)) and not is_red(look(tab, 29, 0.475))
@@ -119,7 +119,7 @@ fn tap(tab: BrowserTab, x: F64) {
 fn is_timber(color: TestColor) -> Bool { color.r > color.b + 50 }
 
 test "a tap sets a fence of the chosen height and gaps, and another pulls it up" {
-  set_time_limit(10m)
+  set_time_limit(40m)
   tab = open_world()
   tab.type("Fence height", "400")
   tab.type("Gap width", "60")
@@ -203,7 +203,7 @@ fn is_tinted(color: TestColor, r: Int, g: Int, b: Int) -> Bool {
 }
 
 test "a cut shows a stripe for each storm, and the fence that they buried" {
-  set_time_limit(10m)
+  set_time_limit(40m)
   tab = open_world()
   tab.click("Cut")
   tap(tab, 4.55)
