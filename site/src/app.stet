@@ -9,8 +9,18 @@ import ./controls
 import ./help
 import ./panels { Ledger, RoadReport, Stripes }
 import ./readout { Readout }
+import ./rules/snow { Snow }
+import ./sim/autumn
+import ./sim/flight
+import ./sim/traffic
 import ./toolbar { Toolbar }
 import ./world { World }
+
+// Nothing on the page goes around these functions, whose claims say when they may change the snow.
+claim never uses Snow.steer except [flight.advance]
+claim never uses Snow.strike except [flight.advance]
+claim never uses Snow.settle except [flight.advance, autumn.snow]
+claim never uses Snow.plough except [traffic.Traffic.step]
 
 const step_seconds = 1.0 / 60.0
 

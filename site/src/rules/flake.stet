@@ -1,7 +1,7 @@
 // A flake in the air, and how meters relate to the snowpack's columns and flakes. x runs east from
 // the field's west edge, and y runs up from the bare ground.
 import shading { Vec2 }
-import ./snowpack { Place, column_count }
+import ./snowpack { Place, Snowpack, column_count }
 
 pub const column_width: F32 = 0.1
 pub const field_width: F32 = column_width * F32(column_count)
@@ -16,6 +16,11 @@ pub data Flake { at: Vec2, velocity: Vec2, weight: F32 }
 pub fn Flake.blow(self) -> Int { @velocity.length_squared().to_int_clamped() }
 
 pub fn Flake.is_past_edge(self) -> Bool { @at.x < 0 or @at.x > field_width }
+
+// Whether it has come down to the snow that's under it now, or to bare ground.
+pub fn Flake.has_landed_on(self, pack: Snowpack) -> Bool {
+  @at.y <= meters_deep(pack.depth(place_at(@at.x)))
+}
 
 // The column that's nearest to x.
 pub fn place_at(x: F32) -> Place { (x / column_width).to_int_clamped(0, column_count - 1) }

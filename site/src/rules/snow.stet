@@ -44,6 +44,9 @@ pub fn Snow.blow_in(edit self, arrival: Flake) {
 // `kicked`. The striker stays in the air, to hop on or to settle.
 pub fn Snow.strike(edit self, index: Size, kicked: Flake) {
   require index < @airborne.size
+
+  // Only a landing flake dislodges another.
+  proved require @airborne[index].has_landed_on(@pack)
   spec striker = old @airborne[index]
   spec struck = place_at(striker.at.x)
   claim if old @pack.top_grade(struck) is some(top) and striker.blow() > top.hardness {

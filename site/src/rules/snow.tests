@@ -36,3 +36,21 @@ test "a flake is counted out past either edge, and not before" {
   expect snow.count_out(0) == is_out
   expect snow.counted_out == Int(is_out)
 }
+
+test "a flake has landed once it's down to the top of the column that's under it" {
+  (x, y, has_landed) = each(
+    (10.05, 0.006, false),
+    (10.05, 0.005, true),
+    (10.05, -0.3, true),
+    (9.99, 0.004, false),
+    (10.11, 0.004, false),
+    (10.11, 0.0, true),
+  )
+  flake = Flake { ..flying(0), at: vec2(F32(x), F32(y)) }
+  expect flake.has_landed_on(with_one_lying(0).pack) == has_landed
+}
+
+test "a flake's fall counts toward its blow, as does its speed either way" {
+  velocity = vec2(F32(each(3, -3)), -4)
+  expect Flake { at: vec2(1, 0), velocity, weight: F32(each(0, 1)) }.blow() == 25
+}

@@ -25,11 +25,35 @@ pub fn step(edit snow: Snow, edit dice: Dice, wind: Wind, fences: [Fence], secon
 
   // Going backward, a flake that leaves the air is replaced by one that has already moved.
   for index in reverse 0..snow.airborne.size {
-    flake = fly(snow.airborne[index], wind, fences, seconds)
-    snow.steer(index, flake)
-    if snow.count_out(index) { continue }
-    if flake.at.y <= wind.air_at(flake.at.x).surface { land(edit snow, edit dice, wind, index) }
+    advance(edit snow, edit dice, wind, fences, seconds, index)
   }
+}
+
+fn advance(
+  edit snow: Snow,
+  edit dice: Dice,
+  wind: Wind,
+  fences: [Fence],
+  seconds: F32,
+  index: Size,
+) {
+  require index < snow.airborne.size
+  spec flown = fly(old snow.airborne[index], wind, fences, seconds)
+  spec lands = not flown.is_past_edge() and flown.has_landed_on(old snow.pack)
+
+  // A flake strikes once if it lands. Otherwise it leaves the lying snow alone.
+  claim Snow.strike.calls.size == Int(lands)
+  claim lands or identical(snow.pack, old snow.pack)
+
+  // It's counted out as soon as it passes an edge, and until it lands it goes where it flies.
+  claim snow.counted_out == old snow.counted_out + Int(flown.is_past_edge())
+  claim lands or flown.is_past_edge() or identical(snow.airborne[index], flown)
+  claim before Snow.strike(struck, striker, _) { identical(struck.airborne[striker], flown) }
+
+  flake = fly(snow.airborne[index], wind, fences, seconds)
+  snow.steer(index, flake)
+  if snow.count_out(index) { return }
+  if flake.has_landed_on(snow.pack) { land(edit snow, edit dice, wind, index) }
 }
 
 // Any wind brings some snow from the sky, and a strong one brings far more across the tundra.
@@ -77,6 +101,9 @@ fn fly(flake: Flake, wind: Wind, fences: [Fence], seconds: F32) -> Flake {
 }
 
 fn land(edit snow: Snow, edit dice: Dice, wind: Wind, index: Size) {
+  require index < snow.airborne.size
+  proved require snow.airborne[index].has_landed_on(snow.pack)
+
   flake = snow.airborne[index]
   snow.strike(index, hop(flake, edit dice, wind))
   if dice.roll() < chance_of_settling(wind.scour_at(flake.at.x), snow.airborne.size) {

@@ -53,3 +53,29 @@ test "when the wind dies, every flake comes down or leaves" {
   blow(edit snow, 0, 20)
   expect snow.airborne.is_empty()
 }
+
+test "flakes that are still in the air disturb no powder, in a gale from either side" {
+  speed = F32(each(28, -28))
+  var snow = blanket(0), dice = Dice { seed: 1 }
+  for k in 0..2000 {
+    at = vec2(dice.between(2, 46), 0.2 + F32(k) * 0.015)
+    snow.blow_in(Flake { at, velocity: vec2(speed, 0), weight: dice.roll() })
+  }
+
+  (start, wind) = (snow, Wind(speed, 0, snow.pack, []))
+  step(edit snow, edit dice, wind, [], 1.0 / 60.0)
+  expect snow.pack == start.pack
+  expect snow.airborne[..2000] == start.airborne.map(flake => fly(flake, wind, [], 1.0 / 60.0))
+}
+
+test "a flake doesn't land on snow that another has just knocked away" {
+  var snow = blanket(0), dice = Dice { seed: 1 }
+
+  // Both are 1 mm into the top flake, which is 5 mm deep.
+  for _ in 0..2 {
+    snow.blow_in(Flake { at: vec2(10.05, 0.099), velocity: vec2(9, 0), weight: 1 })
+  }
+
+  step(edit snow, edit dice, Wind(20, 0, snow.pack, []), [], 0.0001)
+  expect snow.pack.depth(100) == 19
+}
