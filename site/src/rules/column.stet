@@ -20,6 +20,9 @@ pub fn Column.new() -> Column { Column {} }
 // The storm that left the flake on top, or none if the ground is bare.
 pub fn Column.top_storm(self) -> Storm? {
   claim (result is none) == (@depth == 0)
+  claim if result is some(top) {
+    @has_nothing_after(top) and any stripe in @stripes { stripe.storm == top }
+  }
 
   @stripes.last()?.storm
 }
@@ -32,14 +35,19 @@ pub spec fn Column.has_nothing_after(self, storm: Int) -> Bool {
   every stripe in @stripes { stripe.storm <= storm }
 }
 
+// This column has one more flake than `other` from `storm`, and as many from every other storm.
+pub spec fn Column.has_one_more_than(self, other: Column, storm: Storm?) -> Bool {
+  every each: Storm {
+    @flakes_from(each) == other.flakes_from(each) + Int(storm == each)
+  }
+}
+
 // Lays a flake on top. It goes into the stripe of its own storm, and no other.
 pub fn Column.add(edit self, storm: Storm) {
   proved require @has_nothing_after(storm)
   claim @depth == old @depth + 1
   claim @top_storm() == storm and @has_nothing_after(storm)
-  claim every other: Int {
-    @flakes_from(other) == (old self).flakes_from(other) + (if other == storm { 1 } else { 0 })
-  }
+  claim @has_one_more_than(old self, storm)
 
   if @top_storm() == storm {
     @stripes[@stripes.size - 1].flakes += 1
@@ -54,10 +62,7 @@ pub fn Column.add(edit self, storm: Storm) {
 pub fn Column.remove_top(edit self) {
   proved require @depth > 0
   claim @depth == old @depth - 1
-  claim every other: Storm {
-    @flakes_from(other)
-      == (old self).flakes_from(other) - (if old @top_storm() == other { 1 } else { 0 })
-  }
+  claim (old self).has_one_more_than(self, old @top_storm())
 
   top = @stripes.size - 1
   if @stripes[top].flakes == 1 { @stripes.truncate(top) } else { @stripes[top].flakes -= 1 }

@@ -18,6 +18,19 @@ spec fn Snow.same_totals(self, other: Snow) -> Bool {
   @blown_in == other.blown_in and @counted_out == other.counted_out
 }
 
+// Each flake that's in the air is just as it is in `other`, apart from the one at `index`.
+spec fn Snow.same_flakes_but(self, other: Snow, index: Size) -> Bool {
+  @airborne.size <= other.airborne.size
+    and every k, flying in @airborne { k == index or identical(flying, other.airborne[k]) }
+}
+
+// The flake that was at `index` in `other` has left the air, and the last one has taken its place.
+spec fn Snow.has_lost_flake(self, other: Snow, index: Size) -> Bool {
+  @airborne.size == other.airborne.size - 1
+    and @same_flakes_but(other, index)
+    and (index >= @airborne.size or identical(@airborne[index], other.airborne[@airborne.size]))
+}
+
 pub fn Snow.begin_storm(edit self) {
   claim @pack.storm == old @pack.storm + 1 and identical(@pack.columns, old @pack.columns)
   claim @same_totals(old self)
@@ -28,12 +41,13 @@ pub fn Snow.begin_storm(edit self) {
 // Gives an airborne flake a new position and velocity.
 pub fn Snow.steer(edit self, index: Size, moved: Flake) {
   claim identical(@pack, old @pack) and @same_totals(old self)
+  claim identical(@airborne.get(index), some(moved)) and @same_flakes_but(old self, index)
 
   @airborne[index] = moved
 }
 
 pub fn Snow.blow_in(edit self, arrival: Flake) {
-  claim @blown_in == old @blown_in + 1 and @airborne.size == old @airborne.size + 1
+  claim @blown_in == old @blown_in + 1 and identical(@airborne, old @airborne + [arrival])
   claim identical(@pack, old @pack)
 
   @airborne.push(arrival)
@@ -50,9 +64,7 @@ pub fn Snow.strike(edit self, index: Size, kicked: Flake) {
   spec striker = old @airborne[index]
   spec struck = place_at(striker.at.x)
   claim if old @pack.top_grade(struck) is some(top) and striker.blow() > top.hardness {
-    @pack.depth(struck) == old @pack.depth(struck) - 1
-      and @pack.differs_only_at(old @pack, struck)
-      and @airborne.size == old @airborne.size + 1
+    (old @pack).is_one_above(@pack, struck) and identical(@airborne, old @airborne + [kicked])
   } else {
     identical(self, old self)
   }
@@ -68,9 +80,9 @@ pub fn Snow.strike(edit self, index: Size, kicked: Flake) {
 
 // Lays the flake at `index` on a column. The last airborne flake takes its index.
 pub fn Snow.settle(edit self, index: Size, place: Place) {
-  claim @pack.depth(place) == old @pack.depth(place) + 1 and @pack.differs_only_at(old @pack, place)
+  claim @pack.is_one_above(old @pack, place)
   claim @pack.columns[place].top_storm() == @pack.storm
-  claim @airborne.size == old @airborne.size - 1 and @same_totals(old self)
+  claim @has_lost_flake(old self, index) and @same_totals(old self)
 
   // Snow that a fence drops in a field never shuts the road, and more snow never opens it.
   claim if place < road.start or place >= road.end {
@@ -89,7 +101,7 @@ pub fn Snow.count_out(edit self, index: Size) -> Bool {
   require index < @airborne.size
   claim result == old @airborne[index].is_past_edge()
   claim @counted_out == old @counted_out + Int(result) and identical(@pack, old @pack)
-  claim @airborne.size == old @airborne.size - Int(result)
+  claim if result { @has_lost_flake(old self, index) } else { identical(self, old self) }
 
   if not @airborne[index].is_past_edge() { return false }
   _ = @airborne.swap_remove(index)
@@ -100,8 +112,8 @@ pub fn Snow.count_out(edit self, index: Size) -> Bool {
 // The plough throws a column's top flake into the air, however hard it is.
 pub fn Snow.plough(edit self, place: Place, thrown: Flake) {
   require road.start - road.verge <= place < road.end + road.verge and @pack.depth(place) > 0
-  claim @pack.depth(place) == old @pack.depth(place) - 1 and @pack.differs_only_at(old @pack, place)
-  claim @airborne.size == old @airborne.size + 1 and @same_totals(old self)
+  claim (old @pack).is_one_above(@pack, place)
+  claim identical(@airborne, old @airborne + [thrown]) and @same_totals(old self)
 
   @pack.remove_top(place)
   @airborne.push(thrown)

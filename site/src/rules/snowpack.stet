@@ -42,13 +42,25 @@ pub fn Snowpack.depth(self, place: Place) -> Size { @columns[place].depth }
 
 // The grade of the flake on top, or none if the ground is bare.
 pub fn Snowpack.top_grade(self, place: Place) -> Grade? {
+  claim (result is none) == (@depth(place) == 0)
+  claim if @columns[place].stripes.last() is some(top) {
+    result == grade_at_age(@storm - top.storm)
+  }
+
   grade_at_age(@storm - try @columns[place].top_storm())
 }
 
-pub spec fn Snowpack.differs_only_at(self, other: Snowpack, place: Place) -> Bool {
+spec fn Snowpack.differs_only_at(self, other: Snowpack, place: Place) -> Bool {
   @storm == other.storm and every elsewhere in 0..column_count {
     elsewhere == place or identical(@columns[elsewhere], other.columns[elsewhere])
   }
+}
+
+// This is `other` with one flake laid on top at `place`. Every other flake keeps its stripe.
+pub spec fn Snowpack.is_one_above(self, other: Snowpack, place: Place) -> Bool {
+  @depth(place) == other.depth(place) + 1
+    and @columns[place].has_one_more_than(other.columns[place], @columns[place].top_storm())
+    and @differs_only_at(other, place)
 }
 
 pub fn Snowpack.begin_storm(edit self) {
@@ -58,7 +70,7 @@ pub fn Snowpack.begin_storm(edit self) {
 }
 
 pub fn Snowpack.add(edit self, place: Place) {
-  claim @depth(place) == old @depth(place) + 1 and @differs_only_at(old self, place)
+  claim @is_one_above(old self, place)
   claim @columns[place].top_storm() == @storm
 
   @columns[place].add(@storm)
@@ -67,7 +79,7 @@ pub fn Snowpack.add(edit self, place: Place) {
 
 pub fn Snowpack.remove_top(edit self, place: Place) {
   proved require @depth(place) > 0
-  claim @depth(place) == old @depth(place) - 1 and @differs_only_at(old self, place)
+  claim (old self).is_one_above(self, place)
 
   @columns[place].remove_top()
   @lying -= 1
