@@ -23,10 +23,19 @@ pub data Readout {
 }
 
 pub fn Readout.of(winter: Winter, probe: Place?) -> Readout {
+  spec pack = winter.snow.pack
   claim result.blown_in == result.airborne + result.lying + result.counted_out
+  claim result.airborne == winter.snow.airborne.size
+    and result.counted_out == winter.snow.counted_out
+  claim result.lying == pack.columns.sum(column => column.depth)
+  claim result.road_depth == road.deepest(pack)
   claim result.is_road_closed == (result.road_depth > road.limit)
   claim result.is_road_closed
-    == any place in road.start..road.end { winter.snow.pack.depth(place) > road.limit }
+    == any place in road.start..road.end { pack.depth(place) > road.limit }
+  claim (result.layers is none) == (probe is none)
+  claim if probe is some(place) and result.layers is some(layers) {
+    lists_stripes(layers, pack, place)
+  }
 
   snow = winter.snow
   Readout {
@@ -44,11 +53,23 @@ pub fn Readout.of(winter: Winter, probe: Place?) -> Readout {
   }
 }
 
-fn layers_at(pack: Snowpack, place: Place) -> List<Layer> {
-  claim result.size == pack.columns[place].stripes.size
-  claim every k, stripe in pack.columns[place].stripes {
-    result[k].storm == stripe.storm and result[k].flakes == stripe.flakes
+// Every stripe at `place` is listed in order, with its own storm, thickness and hardness.
+spec fn lists_stripes(layers: [Layer], pack: Snowpack, place: Place) -> Bool {
+  stripes = pack.columns[place].stripes
+  layers.size == stripes.size and every k, stripe in stripes {
+    layers[k].storm == stripe.storm
+      and layers[k].flakes == stripe.flakes
+      and layers[k].grade == grade_at_age(pack.storm - stripe.storm)
   }
+}
+
+fn layers_at(pack: Snowpack, place: Place) -> List<Layer> {
+  claim lists_stripes(result, pack, place)
+
+  // The list never misleads: its top is as hard as a landing flake finds it, and nothing that's
+  // listed lower down is softer.
+  claim result.last()?.grade == pack.top_grade(place)
+  claim every k in 1..result.size { result[k - 1].grade.hardness >= result[k].grade.hardness }
 
   pack.columns[place].stripes.map(stripe => Layer {
     storm: stripe.storm,
