@@ -2,9 +2,9 @@
 import gpu
 import graphics { RenderPass }
 import shading { Quad, Rgb, Rgba, Vec2, abs, gray, mix, rgb, saturate, srgb, vec2, white }
-import ../rules/column { Stripe }
 import ../rules/flake { column_width, meters_deep, middle_of }
 import ../rules/snowpack { Place, Snowpack, column_count }
+import ../rules/strata { Span, strata_between }
 import ./light { Light }
 import ./shapes { Paint, box, cell_random }
 
@@ -22,49 +22,44 @@ pub fn Cut.west(self) -> Place { max(@probe - reach, 0) }
 pub fn Cut.east(self) -> Place { min(@probe + reach, column_count - 1) }
 
 // Where a stripe begins and ends in one column, in meters above the ground.
-data Span { bottom: F32, top: F32 }
+data Heights { bottom: F32, top: F32 }
 
 // One storm's stripe, from the middle of a column at x to the middle of the next.
-data Band { x: F32, west: Span, east: Span, color: Rgb }
+data Band { x: F32, west: Heights, east: Heights, color: Rgb }
 
-// Goes down through a column's stripes.
-type Digger { stripes: [Stripe], depth: Int }
-
-fn Digger.next_storm(self) -> Int { @stripes.last()?.storm else 0 }
-
-// The span is empty if the storm left nothing here.
-fn Digger.dig(edit self, storm: Int) -> Span {
-  top = meters_deep(@depth)
-  if @stripes.last() is some(stripe) and stripe.storm == storm {
-    @depth -= stripe.flakes
-    @stripes = @stripes[..@stripes.size - 1]
-  }
-
-  Span { bottom: meters_deep(@depth), top }
+fn in_meters(span: Span) -> Heights {
+  Heights { bottom: meters_deep(span.bottom), top: meters_deep(span.top) }
 }
 
 fn bands_at(pack: Snowpack, place: Int) -> List<Band> {
-  var west = Digger { stripes: pack.columns[place].stripes, depth: pack.depth(place) }
-  var east = Digger { stripes: pack.columns[place + 1].stripes, depth: pack.depth(place + 1) }
-  var bands = List<Band>()
-  while west.depth > 0 or east.depth > 0 {
-    storm = max(west.next_storm(), east.next_storm())
-    bands.push(Band {
-      x: middle_of(place),
-      west: west.dig(storm),
-      east: east.dig(storm),
-      color: srgb(tint(storm)),
-    })
+  spec strata = strata_between(pack.columns[place], pack.columns[place + 1])
+  claim result.size == strata.size
+  claim every k, stratum in strata {
+    identical(result[k].x, middle_of(place))
+      and identical(result[k].color, srgb(tint(stratum.storm)))
+      and identical(result[k].west, in_meters(stratum.west))
+      and identical(result[k].east, in_meters(stratum.east))
   }
 
+  strata_between(pack.columns[place], pack.columns[place + 1]).map(stratum => Band {
+    x: middle_of(place),
+    west: in_meters(stratum.west),
+    east: in_meters(stratum.east),
+    color: srgb(tint(stratum.storm)),
+  })
+}
+
+fn Cut.bands(self, pack: Snowpack) -> List<Band> {
+  claim identical(result, range_list(@west(), @east()).flat_map(place => bands_at(pack, place)))
+
+  var bands = List<Band>()
+  for place in @west()..@east() { bands.append(bands_at(pack, place)) }
   bands
 }
 
 pub fn Cut.draw_face(self, edit pass: RenderPass, pack: Snowpack, light: Light) {
-  var bands = List<Band>()
-  for place in @west()..@east() { bands.append(bands_at(pack, place)) }
   pass.draw_quads(
-    gpu.Buffer.of(bands),
+    gpu.Buffer.of(@bands(pack)),
     :alpha,
     band => band.quad(light),
     (pixel, band) => band.color_at(pixel.position_2d(), light),
