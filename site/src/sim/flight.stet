@@ -88,16 +88,53 @@ fn from_sky(edit dice: Dice, wind: Wind) -> Flake {
 }
 
 fn fly(flake: Flake, wind: Wind, fences: [Fence], seconds: F32) -> Flake {
+  spec unhindered = blown_along(flake, wind, seconds)
+  spec from = flake.at
+  spec to = unhindered.at
+  spec meets_slat = any fence in fences {
+    (from.x < fence.x <= to.x or to.x < fence.x <= from.x)
+      and fence.has_slat_at(height_at(fence.x, from, to, wind))
+  }
+
+  // A slat stops a flake from either side, and nothing else does.
+  claim if meets_slat { result.at.x == from.x } else { identical(result, unhindered) }
+
+  // A buried fence stops nothing.
+  claim if every fence in fences { wind.air_at(fence.x).surface > fence.top() } {
+    identical(result, unhindered)
+  }
+
+  moved = blown_along(flake, wind, seconds)
+  (west, east) = if moved.at.x < flake.at.x {
+    (moved.at.x, flake.at.x)
+  } else {
+    (flake.at.x, moved.at.x)
+  }
+
+  for fence in fences {
+    if west < fence.x <= east and fence.has_slat_at(height_at(fence.x, flake.at, moved.at, wind)) {
+      return Flake {
+        ..flake,
+        at: vec2(flake.at.x, moved.at.y),
+        velocity: moved.velocity * vec2(-0.2, 1),
+      }
+    }
+  }
+
+  moved
+}
+
+fn blown_along(flake: Flake, wind: Wind, seconds: F32) -> Flake {
   // No two flakes weigh the same, so each flutters in its own time.
   flutter = direction(flake.weight * 900 + wind.time * 2) * 0.7
   drag = (wind.velocity_at(flake.at) + flutter - flake.velocity) * mix(6, 2.2, flake.weight)
   velocity = flake.velocity + (drag - vec2(0, gravity)) * seconds
-  at = flake.at + velocity * seconds
-  if fences.any(fence => (flake.at.x < fence.x) != (at.x < fence.x) and fence.has_slat_at(at.y)) {
-    return Flake { ..flake, at: vec2(flake.at.x, at.y), velocity: velocity * vec2(-0.2, 1) }
-  }
+  Flake { ..flake, at: flake.at + velocity * seconds, velocity }
+}
 
-  Flake { ..flake, at, velocity }
+// How high a flake is as it passes x. A step can end inside the snow, but a flake doesn't tunnel.
+fn height_at(x: F32, from: Vec2, to: Vec2, wind: Wind) -> F32 {
+  max(mix(from.y, to.y, (x - from.x) / (to.x - from.x)), wind.air_at(x).surface)
 }
 
 fn land(edit snow: Snow, edit dice: Dice, wind: Wind, index: Size) {

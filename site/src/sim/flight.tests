@@ -79,3 +79,38 @@ test "a flake doesn't land on snow that another has just knocked away" {
   step(edit snow, edit dice, Wind(20, 0, snow.pack, []), [], 0.0001)
   expect snow.pack.depth(100) == 19
 }
+
+// Whether a flake gets past the fence in a step, when it starts `away` meters upwind at height y.
+fn gets_past(fence: Fence, away: F32, y: F32, velocity: Vec2, pack: Snowpack) -> Bool {
+  flake = Flake { at: vec2(fence.x - away * heading(velocity.x), y), velocity, weight: 1 }
+  others = [Fence { ..fence, x: 3 }, fence, Fence { ..fence, x: 13 }]
+  moved = fly(flake, Wind(velocity.x, 0, pack, []), others, 1.0 / 60.0)
+  is_past = (moved.at.x - fence.x) * velocity.x > 0
+  expect (moved.velocity.x * velocity.x > 0) == is_past
+  is_past
+}
+
+const solid_fence = Fence { x: 8, foot: 0, height: 2, gap: 0 }
+
+test "a steep flake is judged where it meets the fence, and not where its step ends" {
+  speed = F32(each(24, -24))
+  (y, rise, gets_through) = each((1.8, 20, false), (2.2, -20, true))
+  expect gets_past(solid_fence, 0.05, F32(y), vec2(speed, F32(rise)), Snowpack()) == gets_through
+}
+
+test "a flake can't dive under a solid fence" {
+  velocity = vec2(F32(each(24, -24)), -6)
+  expect not gets_past(solid_fence, F32(each(0.02, 0.3)), 0.02, velocity, Snowpack())
+}
+
+test "a slat turns a flake back from either side, and a gap lets it through" {
+  (y, gets_through) = each((0.5, false), (0.75, true), (2.9, false), (2.6, true), (3.2, true))
+  velocity = vec2(F32(each(6, -6, 36, -36)), 0)
+  expect gets_past(tall_fence, 0.05, F32(y), velocity, Snowpack()) == gets_through
+}
+
+test "a flake skims over a fence that's buried, and under one that a gale has undermined" {
+  velocity = vec2(F32(each(24, -24)), -6)
+  expect gets_past(Fence { ..solid_fence, height: 0.09 }, 0.3, 0.12, velocity, blanket(0).pack)
+  expect gets_past(Fence { ..solid_fence, foot: 0.5 }, 0.05, 0.3, velocity, Snowpack())
+}

@@ -38,3 +38,16 @@ test "slats and gaps take turns from the top down" {
   heights: [F32; 4] = [2.1, 1.9, 1.6, 1.4]
   expect heights.map(y => fence_at_ten().has_slat_at(y)) == [false, true, false, true]
 }
+
+test "rounding opens no crack between a solid fence's slats" {
+  height = F32(each(2..9)) / 2
+  for flakes in 0..=800 {
+    fence = Fence { x: 10, foot: meters_deep(flakes), height, gap: 0 }
+    for joint in 1..17 {
+      for hair in -8..=8 {
+        y = fence.top() - F32(joint) * 0.24 + F32(hair) * 0.00000003
+        expect fence.has_slat_at(y) == (y >= fence.foot)
+      }
+    }
+  }
+}
