@@ -11,6 +11,8 @@ pub const verge = 22
 // The depth that's marked on the road's poles, in flakes.
 pub const limit = 100
 
+pub spec fn is_ploughed(place: Int) -> Bool { start - verge <= place < end + verge }
+
 pub fn deepest(pack: Snowpack) -> Size {
   claim every place in start..end { pack.depth(place) <= result }
   claim any place in start..end { pack.depth(place) == result }

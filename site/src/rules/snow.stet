@@ -111,7 +111,7 @@ pub fn Snow.count_out(edit self, index: Size) -> Bool {
 
 // The plough throws a column's top flake into the air, however hard it is.
 pub fn Snow.plough(edit self, place: Place, thrown: Flake) {
-  require road.start - road.verge <= place < road.end + road.verge and @pack.depth(place) > 0
+  proved require road.is_ploughed(place) and @pack.depth(place) > 0
   claim (old @pack).is_one_above(@pack, place)
   claim identical(@airborne, old @airborne + [thrown]) and @same_totals(old self)
 

@@ -4,6 +4,7 @@ import shading { vec2 }
 import ../rules/flake { Flake }
 import ../rules/road
 import ../rules/snow { Snow }
+import ../rules/snowpack { column_count }
 import ./dice { Dice }
 import ./weather { Weather }
 import ./wind { heading }
@@ -38,6 +39,21 @@ pub fn Traffic.plough_position(self) -> F32? {
 }
 
 pub fn Traffic.step(edit self, edit snow: Snow, edit dice: Dice, weather: Weather, seconds: F32) {
+  spec was_closed = road.is_closed(old snow.pack)
+
+  // No truck passes the stop line while the road is closed.
+  claim if was_closed and old @truck >= stop_line {
+    not (@truck < stop_line) and @trips == old @trips
+  }
+
+  // The plough sets out exactly when the road is closed in a lull, and only digs once it's there.
+  claim if old @plough is :parked {
+    (@plough is not :parked) == (was_closed and not weather.is_stormy)
+  }
+
+  claim old @plough is :clearing(_) or identical(snow, old snow)
+  claim is_only_ploughed(snow, old snow)
+
   is_closed = road.is_closed(snow.pack)
   @truck = next_position(@truck, is_closed, seconds)
   if @truck < out_of_sight { (@truck, @trips) = (hilltop, @trips + 1) }
@@ -65,8 +81,24 @@ fn next_position(truck: F32, is_closed: Bool, seconds: F32) -> F32 {
   if is_closed and truck >= stop_line { max(ahead, stop_line) } else { ahead }
 }
 
+// The fields are untouched, and the road is nowhere deeper.
+spec fn is_only_ploughed(snow: Snow, earlier: Snow) -> Bool {
+  snow.pack.storm == earlier.pack.storm and every place in 0..column_count {
+    if road.is_ploughed(place) {
+      snow.pack.depth(place) <= earlier.pack.depth(place)
+    } else {
+      identical(snow.pack.columns[place], earlier.pack.columns[place])
+    }
+  }
+}
+
 // Throws snow downwind, from wherever there's most to move. Returns true once there's none.
 fn clear(edit snow: Snow, edit dice: Dice, downwind: F32, seconds: F32) -> Bool {
+  claim is_only_ploughed(snow, old snow)
+  claim if result {
+    every place in road.start..road.end { snow.pack.depth(place) == 0 }
+  }
+
   for _ in 0..dice.round(flakes_a_second * seconds) {
     var worst = road.start
     for place in road.start - road.verge..road.end + road.verge {

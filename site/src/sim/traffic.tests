@@ -35,3 +35,17 @@ test "in a lull, the plough throws the road's snow into the air, and leaves the 
   expect (snow.pack.depth(300), snow.pack.depth(100), snow.airborne.size) == (0, 120, 120)
   expect traffic.trips > 0 and traffic.plough_position() is none
 }
+
+test "the plough leaves the verges as slopes, and throws their snow downwind" {
+  downwind = F32(each(1, -1))
+  var snow = Snow(), dice = Dice { seed: 1 }
+  for k in 0..200 * 100 {
+    snow.blow_in(Flake { at: Vec2.zero(), velocity: Vec2.zero(), weight: 0 })
+    snow.settle(0, 260 + k % 100)
+  }
+
+  while not clear(edit snow, edit dice, downwind, 0.1) {}
+  expect [267, 268, 289, 290, 329, 330, 351, 352].map(place => snow.pack.depth(place))
+    == [200, 176, 8, 0, 0, 8, 176, 200]
+  expect snow.airborne.all(flake => flake.velocity.x * downwind > 0 and flake.velocity.y > 0)
+}
