@@ -13,6 +13,7 @@ import ./rules/snow { Snow }
 import ./sim/autumn
 import ./sim/flight
 import ./sim/traffic
+import ./sim/winter { Winter }
 import ./toolbar { Toolbar }
 import ./world { World }
 
@@ -20,6 +21,7 @@ import ./world { World }
 claim never uses Snow.steer except [flight.advance]
 claim never uses Snow.strike except [flight.advance]
 claim never uses Snow.settle except [flight.advance, autumn.snow]
+claim never uses Snow.begin_storm except [Winter.step, autumn.snow]
 claim never uses Snow.plough except [traffic.Traffic.step]
 
 const step_seconds = 1.0 / 60.0

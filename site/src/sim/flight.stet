@@ -21,6 +21,9 @@ const full_load: F32 = 9000
 const steepest_step: F32 = 13
 
 pub fn step(edit snow: Snow, edit dice: Dice, wind: Wind, fences: [Fence], seconds: F32) {
+  claim snow.pack.storm == old snow.pack.storm
+  claim before fly(_, _, in_the_way, _) { identical(in_the_way, fences) }
+
   blow_in(edit snow, edit dice, wind, seconds)
 
   // Going backward, a flake that leaves the air is replaced by one that has already moved.
@@ -166,8 +169,15 @@ fn hop(landed: Flake, edit dice: Dice, wind: Wind) -> Flake {
 
 // A flake rolls down any slope that's too steep, and then lodges in the deepest dimple nearby.
 fn resting_place(pack: Snowpack, wind: Wind, landed: Place) -> Place {
+  claim terminates
+
   var place = landed
-  while rolls_to(pack, wind, place) is some(lower) { place = lower }
+  while rolls_to(pack, wind, place) is some(lower) {
+    decreases pack.depth(place)
+
+    place = lower
+  }
+
   stopped = place
   for nearby in max(stopped - 3, 0)..min(stopped + 4, column_count) {
     if dimple(pack, nearby) > dimple(pack, place) { place = nearby }
@@ -178,6 +188,8 @@ fn resting_place(pack: Snowpack, wind: Wind, landed: Place) -> Place {
 
 // The wind helps a flake along, which draws a drift out into a long tail.
 fn rolls_to(pack: Snowpack, wind: Wind, place: Place) -> Place? {
+  claim if result is some(lower) { pack.depth(lower) < pack.depth(place) }
+
   ahead = if wind.speed >= 0 { 1 } else { -1 }
   (downwind, upwind) = (beside(place, ahead), beside(place, -ahead))
   help = 1 + wind.scour_at(middle_of(place)) * 0.6

@@ -26,6 +26,9 @@ pub fn Weather.new(seed: u32) -> Weather { Weather { dice: Dice { seed } } }
 
 // Returns true if a new storm has begun.
 pub fn Weather.step(edit self, seconds: F32) -> Bool {
+  claim result == (not old @is_stormy and @speed.abs() > 7)
+  claim @is_stormy == (result or (old @is_stormy and @speed.abs() > 4))
+
   @seconds_left -= seconds
   if @seconds_left <= 0 { @turn() }
   @speed += (@goal - @speed) * seconds * 0.9

@@ -41,6 +41,10 @@ pub type Winter {
   seconds_closed: F64 = 0,
   dice: Dice,
 }
+  claim every fence in @fences { is_in_a_field(fence.x) }
+
+// At least a meter from the edges, and clear of the road and its verges.
+spec fn is_in_a_field(x: F32) -> Bool { 1 <= x <= 26.8 or 35.2 <= x <= 47 }
 
 pub fn Winter.new(seed: u32) -> Winter {
   (snow, weather) = (autumn.snow(), Weather(seed))
@@ -49,6 +53,12 @@ pub fn Winter.new(seed: u32) -> Winter {
 }
 
 pub fn Winter.step(edit self, seconds: F32) {
+  // A new stripe is begun, and the old snow hardens, exactly when a lull turns into a storm.
+  claim @snow.pack.storm
+    == old @snow.pack.storm + Int(@weather.is_stormy and not old @weather.is_stormy)
+  claim identical(@fences, old @fences)
+  claim before flight.step(_, _, _, in_the_way, _) { identical(in_the_way, old @fences) }
+
   @seconds += seconds
   if @weather.step(seconds) { @snow.begin_storm() }
   @wind = Wind(@weather.speed, F32(@seconds), @snow.pack, @fences)
@@ -99,12 +109,19 @@ pub fn Winter.plan_fence(self, x: F32, height: F32, gap: F32) -> Fence {
 }
 
 pub fn Winter.set_fence(edit self, fence: Fence) {
+  claim succeeds == (old @refusal_at(fence.x) is none)
+  claim if fails { identical(self, old self) } else { identical(@fences, old @fences + [fence]) }
+  claim if succeeds { @fences.count(each => @is_standing(each)) <= 5 }
+  claim identical(@snow, old @snow)
+
   if @refusal_at(fence.x) is some(refusal) { fail refusal }
   @fences.push(fence)
 }
 
 // Returns false if no fence is standing near x.
 pub fn Winter.pull_up_fence(edit self, x: F32) -> Bool {
+  claim @fences.size == old @fences.size - Int(result) and identical(@snow, old @snow)
+
   index = @standing_fence_near(x) else return false
   _ = @fences.remove(index)
   true

@@ -1,4 +1,4 @@
-import shading { Vec2 }
+import shading { Vec2, vec2 }
 import ../rules/flake { Flake }
 
 fn pass(edit winter: Winter, seconds: Int) {
@@ -26,7 +26,7 @@ test "a low fence is buried by its own drift, which frees another" {
   expect winter.fences_left() == 4
   pass(edit winter, 55)
   expect winter.fences_left() == 5
-  expect not winter.pull_up_fence(20)
+  expect not winter.pull_up_fence(20) and not winter.pull_up_fence(9)
 }
 
 test "each storm leaves one more stripe in a fence's drift" {
@@ -58,4 +58,49 @@ test "a fence is refused on a drift that's over four meters deep" {
 
   winter.step(0.01)
   expect winter.refusal_at(20.05) == :too_deep
+}
+
+test "a fence can be set right up to the verges and the edges" {
+  (x, refusal) = each(
+    (0.99, some(Refusal.off_the_field)),
+    (1.0, none),
+    (26.79, none),
+    (26.81, some(Refusal.on_the_road)),
+    (35.19, some(Refusal.on_the_road)),
+    (35.21, none),
+    (47.0, none),
+    (47.01, some(Refusal.off_the_field)),
+  )
+  expect Winter(1).refusal_at(F32(x)) == refusal
+}
+
+test "a fence can stand over a buried one, and is the one that's pulled up" {
+  var winter = Winter(1)
+  winter.set_fence(winter.plan_fence(6, 2, 0))
+  expect winter.fences[2].foot == flake.meters_deep(winter.snow.pack.depth(60))
+  expect winter.pull_up_fence(6) and winter.fences == autumn.fences
+}
+
+test "the gate and the score follow the road" {
+  var winter = Winter(1)
+  pass(edit winter, 3)
+  expect winter.gate_lowered == 0 and winter.percent_open() == 100
+  for k in 0..40 * 200 {
+    winter.snow.blow_in(Flake { at: Vec2.zero(), velocity: Vec2.zero(), weight: 0 })
+    winter.snow.settle(winter.snow.airborne.size - 1, road.start + k % 40)
+  }
+
+  winter.step(0.001)
+  expect winter.gate_lowered > 0 and winter.percent_open() == 99
+  pass(edit winter, 4)
+  expect winter.gate_lowered == 1 and winter.percent_open() == 42
+
+  for place in road.start..road.end {
+    while winter.snow.pack.depth(place) > 0 {
+      winter.snow.plough(place, Flake { at: vec2(60, 9), velocity: Vec2.zero(), weight: 0 })
+    }
+  }
+
+  pass(edit winter, 2)
+  expect winter.gate_lowered == 0 and winter.percent_open() == 55
 }
