@@ -1,7 +1,7 @@
 // The trucks that use the road, and the plough that clears it once a storm has closed it. A
 // vehicle's position is its height in the picture, and it crosses the drifts at 0.
-import shading { vec2 }
-import ../rules/flake { Flake }
+import shading { Vec2, vec2 }
+import ../rules/flake { Flake, meters_deep, place_at }
 import ../rules/road
 import ../rules/snow { Snow }
 import ../rules/snowpack { column_count }
@@ -107,14 +107,16 @@ fn clear(edit snow: Snow, edit dice: Dice, downwind: F32, seconds: F32) -> Bool 
 
     if excess(snow, worst) <= 0 { return true }
     velocity = vec2(downwind * dice.between(22, 36), dice.between(16, 22))
-    snow.plough(worst, Flake {
-      at: chute + velocity * (dice.roll() * seconds),
-      velocity,
-      weight: dice.between(0.85, 1),
-    })
+    at = above_snow(chute + velocity * (dice.roll() * seconds), snow)
+    snow.plough(worst, Flake { at, velocity, weight: dice.between(0.85, 1) })
   }
 
   false
+}
+
+// A flake that set out inside a drift would count as landing, and strike it from within.
+fn above_snow(at: Vec2, snow: Snow) -> Vec2 {
+  vec2(at.x, max(at.y, meters_deep(snow.pack.depth(place_at(at.x))) + 0.1))
 }
 
 // The road is cleared to the ground, and its verges are left as slopes.

@@ -36,16 +36,29 @@ test "in a lull, the plough throws the road's snow into the air, and leaves the 
   expect traffic.trips > 0 and traffic.plough_position() is none
 }
 
-test "the plough leaves the verges as slopes, and throws their snow downwind" {
-  downwind = F32(each(1, -1))
-  var snow = Snow(), dice = Dice { seed: 1 }
-  for k in 0..200 * 100 {
+// An even depth on the road, its verges and a little of each field.
+fn blanketed(flakes: Int) -> Snow {
+  var snow = Snow()
+  for k in 0..flakes * 100 {
     snow.blow_in(Flake { at: Vec2.zero(), velocity: Vec2.zero(), weight: 0 })
     snow.settle(0, 260 + k % 100)
   }
 
+  snow
+}
+
+test "the plough leaves the verges as slopes, and throws their snow downwind" {
+  downwind = F32(each(1, -1))
+  var snow = blanketed(200), dice = Dice { seed: 1 }
   while not clear(edit snow, edit dice, downwind, 0.1) {}
   expect [267, 268, 289, 290, 329, 330, 351, 352].map(place => snow.pack.depth(place))
     == [200, 176, 8, 0, 0, 8, 176, 200]
   expect snow.airborne.all(flake => flake.velocity.x * downwind > 0 and flake.velocity.y > 0)
+}
+
+test "on a road that's deeper than its chute, the plough still throws snow into the air" {
+  var snow = blanketed(800), dice = Dice { seed: 1 }
+  _ = clear(edit snow, edit dice, F32(each(1, -1)), 1.0 / 60.0)
+  expect snow.airborne.size == 30
+  expect not snow.airborne.any(flake => flake.has_landed_on(snow.pack))
 }
