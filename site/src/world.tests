@@ -1,0 +1,54 @@
+import ./rules/flake { field_width }
+
+test "a cut lists the column that was tapped, however the view is zoomed" {
+  var world = World(1)
+  world.obey(:move_camera(0, 2, 0))
+  world.obey(:cut(6.05 / 24))
+  layers = world.readout().layers else panic("no cut is open")
+  expect layers.map(layer => layer.flakes)
+    == world.winter.snow.pack.columns[60].stripes.map(stripe => stripe.flakes)
+
+  world.obey(each(Order.fill_cut, Order.new_winter(2)))
+  expect world.readout().layers is none
+}
+
+// Places run a little past both sides of the window.
+type Move = fence(place: u8, height: u8, gap: u8) | cut(place: u8) | drag(i8) | zoom(u8) | wait
+type Moves = List<Move> where it.size <= 12
+
+fn share(place: u8) -> F32 { F32(place) / 212 - 0.1 }
+
+fn order_for(move: Move) -> Order? {
+  match move {
+    :fence(place, height, gap) => :toggle_fence(share(place), Design {
+      height: 100 + Int(height % 7) * 50,
+      gap: Int(gap % 6) * 12,
+    })
+    :cut(place) => :cut(share(place))
+    :drag(distance) => :blow(vec2(0.5, 0.5), F32(distance) / 128)
+    :zoom(scale) => :move_camera(0.5, F32(scale) / 64, 0)
+    :wait => none
+  }
+}
+
+// A flake that went astray, or whose place wasn't a number, would count as airborne forever.
+test "in any play, no order touches the snow, and airborne flakes are over the field" (
+  seed: u32,
+  moves: Moves,
+) {
+  set_time_limit(5m)
+  var world = World(seed)
+  for move in moves {
+    snow = world.winter.snow
+    if order_for(move) is some(order) {
+      world.obey(order) catch _ {}
+    }
+
+    expect world.winter.snow == snow
+
+    for _ in 0..10 { world.step(1.0 / 60.0) }
+    expect world.winter.snow.airborne.all(
+      flake => 0 <= flake.at.x <= field_width and 0 < flake.at.y < 40
+    )
+  }
+}
