@@ -1,3 +1,4 @@
+import shading { Vec3, vec3 }
 import test_tabs { BrowserTab, TestColor, css, open_blank_tab, open_tab, wait }
 import ./sim/winter { Winter }
 
@@ -227,6 +228,52 @@ test "a cut shows a stripe for each storm, and the fence that they buried" {
   tab.click("Fill in")
   watch(tab, 50ms)
   expect tab.count(css(".stripes")) == 0 and not is_tinted(look(tab, 4.75, 0.3), 79, 143, 208)
+}
+
+// Which of the first six storms' tints a color is most like, however brightly it's lit.
+fn nearest_tint(color: TestColor) -> Int {
+  tints = [
+    hue(79, 143, 208), hue(251, 230, 176), hue(98, 196, 196), hue(185, 226, 251),
+    hue(157, 143, 220), hue(246, 193, 207),
+  ]
+  seen = hue(color.r, color.g, color.b)
+  [1, 2, 3, 4, 5, 6].max_by(storm => tints[storm - 1].dot(seen)) else panic("there are no tints")
+}
+
+fn hue(r: Int, g: Int, b: Int) -> Vec3 { vec3(F32(r), F32(g), F32(b)).normalize_or_zero() }
+
+test "after seven storms, a cut lists every stripe down to the ice, and its face matches the list" {
+  set_time_limit(40m)
+  tab = open_world()
+  tab.click("Hurry")
+  tab.set_frame_rate(15)
+  wait(35s)
+  tab.click("Pause")
+
+  // The oldest stripes are thin, so this zooms in three times around the place of the cut.
+  tab.finger_down(css("canvas"), 311, 300, finger: 1)
+  tab.finger_down(css("canvas"), 411, 300, finger: 2)
+  tab.finger_move(css("canvas"), 611, 300, finger: 2)
+  tab.cancel_touch()
+  tab.click("Cut")
+  tap(tab, 15.55)
+
+  // A row reads like "Storm 1: 7.5 cm of ice".
+  rows = tab.texts(css(".stripes li")).reversed()
+  words = rows.map(row => row.words().list())
+  expect tab.is_visible("7 stripes at the flag")
+  expect words.map(row => "{row[1]} {row[5]}")
+    == ["1: ice", "2: ice", "3: slab", "4: slab", "5: slab", "6: crust", "7: powder"]
+
+  var bottom = 0.0, seen = List<Int>()
+  for row in words {
+    thickness = (row[2].to_float() else panic("no thickness is shown")) / 100
+    color = look(tab, 15.75, 3 * (bottom + thickness / 2))
+    seen.push(nearest_tint(color))
+    bottom += thickness
+  }
+
+  expect seen == [1, 2, 3, 4, 5, 6, 1]
 }
 
 test "a fox sets off across the field" {
