@@ -15,10 +15,19 @@ pub data Flake { at: Vec2, velocity: Vec2, weight: F32 }
 // The force that it lands with, which is the square of its speed.
 pub fn Flake.blow(self) -> Int { @velocity.length_squared().to_int_clamped() }
 
-pub fn Flake.is_past_edge(self) -> Bool { @at.x < 0 or @at.x > field_width }
+pub fn Flake.is_past_edge(self) -> Bool {
+  claim result == (@at.x < 0 or @at.x > 48)
+
+  @at.x < 0 or @at.x > field_width
+}
 
 // Whether it has come down to the snow that's under it now, or to bare ground.
 pub fn Flake.has_landed_on(self, pack: Snowpack) -> Bool {
+  // The margins only allow for rounding.
+  spec surface = F64(pack.depth(place_at(@at.x))) * 0.005
+  claim if F64(@at.y) > surface * 1.00001 { not result }
+  claim if F64(@at.y) <= surface * 0.99999 { result }
+
   @at.y <= meters_deep(pack.depth(place_at(@at.x)))
 }
 

@@ -50,7 +50,18 @@ test "a flake has landed once it's down to the top of the column that's under it
   expect flake.has_landed_on(with_one_lying(0).pack) == has_landed
 }
 
-test "a flake's fall counts toward its blow, as does its speed either way" {
-  velocity = vec2(F32(each(3, -3)), -4)
-  expect Flake { at: vec2(1, 0), velocity, weight: F32(each(0, 1)) }.blow() == 25
+test "a blow is the square of a flake's speed, in any direction and at any weight" {
+  weight = F32(each(0, 1))
+  for east in -60..=60 {
+    for up in -60..=60 {
+      flake = Flake { at: vec2(1, 0), velocity: vec2(F32(east), F32(up)), weight }
+      expect flake.blow() == east * east + up * up
+    }
+  }
+}
+
+test "each column is under its own ten centimeters of the field" {
+  for place in 0..480 {
+    expect place_at(F32(place) / 10 + 0.001) == place and place_at(F32(place) / 10 + 0.099) == place
+  }
 }

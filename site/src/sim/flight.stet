@@ -51,7 +51,13 @@ fn advance(
   // It's counted out as soon as it passes an edge, and until it lands it goes where it flies.
   claim snow.counted_out == old snow.counted_out + Int(flown.is_past_edge())
   claim lands or flown.is_past_edge() or identical(snow.airborne[index], flown)
-  claim before Snow.strike(struck, striker, _) { identical(struck.airborne[striker], flown) }
+
+  // It strikes as it arrived, what it kicks loose starts there, and no other flake settles for it.
+  claim before Snow.strike(struck, striker, kicked) {
+    identical(struck.airborne[striker], flown) and identical(kicked.at.x, flown.at.x)
+  }
+
+  claim before Snow.settle(_, settled, _) { lands and settled == index }
 
   flake = fly(snow.airborne[index], wind, fences, seconds)
   snow.steer(index, flake)
