@@ -114,3 +114,34 @@ test "a flake skims over a fence that's buried, and under one that a gale has un
   expect gets_past(Fence { ..solid_fence, height: 0.09 }, 0.3, 0.12, velocity, blanket(0).pack)
   expect gets_past(Fence { ..solid_fence, foot: 0.5 }, 0.05, 0.3, velocity, Snowpack())
 }
+
+test "a flake hops up and onward from where it landed, in a wind from either side" (seed: u32) {
+  speed = F32(each(12, -12))
+  var dice = Dice { seed }
+  landed = Flake { at: vec2(10, -0.05), velocity: vec2(speed, -2), weight: 1 }
+  hopped = hop(landed, edit dice, Wind(speed, 0, Snowpack(), []))
+  expect hopped.at.x == 10 and 0 < hopped.at.y < 0.05
+  expect 0 < hopped.velocity.x / speed < 1 and hopped.velocity.y > 0
+}
+
+// A ridge with its crest at column 100, which falls by `slope` flakes a column for 20 on each side.
+fn ridge(slope: Int) -> Snowpack {
+  var pack = Snowpack()
+  for place in 80..120 {
+    for _ in 0..slope * (20 - (place - 100).abs()) { pack.add(place) }
+  }
+
+  pack
+}
+
+test "a flake rolls down a gentle slope only with the wind, and down a steep one against it too" {
+  ahead = each(1, -1)
+  (slope, from, to) = each((0, 10, 10), (6, 10, 20), (6, -10, -10), (20, -10, -20))
+  pack = ridge(slope)
+  wind = Wind(F32(ahead) * 20, 0, pack, [])
+  expect resting_place(pack, wind, 100 + ahead * from) == 100 + ahead * to
+}
+
+test "even in the strongest gale, a flake that lands stays down once the air is full" {
+  expect chance_of_settling(28, 1000) == 0 and chance_of_settling(28, 9000) == 1
+}

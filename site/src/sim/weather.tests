@@ -28,3 +28,16 @@ test "feeding a storm doesn't make it a new one, but turning it round does" {
   weather.push(-50)
   expect pass(edit weather, 3) == 1
 }
+
+test "each storm comes as it was forecast, and most come from the west" {
+  var weather = Weather(u32(each(1, 2000))), from_west = 0
+  _ = pass(edit weather, 20)
+  for _ in 0..100 {
+    forecast = weather.forecast
+    while not weather.step(1.0 / 60.0) {}
+    expect pass(edit weather, 10) == 0 and (weather.speed - forecast).abs() < 0.1
+    from_west += Int(weather.speed > 0)
+  }
+
+  expect 60 < from_west < 95
+}

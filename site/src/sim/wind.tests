@@ -51,3 +51,25 @@ test "rounding opens no crack between a solid fence's slats" {
     }
   }
 }
+
+test "a drift is scoured on its windward slope and shelters its lee, in a wind from either side" {
+  (ahead, slope) = (F32(each(1, -1)), each(15, 100))
+  var pack = Snowpack()
+  for place in 80..120 {
+    for _ in 0..slope * (20 - (place - 100).abs()) { pack.add(place) }
+  }
+
+  wind = Wind(ahead * 10, 0, pack, [])
+  expect wind.scour_at(10 - ahead * 4) == 10 and wind.scour_at(10 - ahead) > 15
+  expect wind.scour_at(10 + ahead) < 6 and wind.scour_at(10 + ahead * 3) < 3
+
+  // The drifts are drawn from these heights.
+  expect wind.columns.map(air => air.surface)
+    == pack.columns.map(column => meters_deep(column.depth))
+}
+
+test "every fence gives shelter, however many there are" {
+  fences = List.filled_by(8, k => Fence { ..fence_at_ten(gap: 0, height: 1), x: F32(1 + k * 3) })
+  wind = Wind(10, 0, Snowpack(), fences)
+  expect fences.all(fence => wind.scour_at(fence.x + 0.5) < 2)
+}

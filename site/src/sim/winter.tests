@@ -60,6 +60,23 @@ test "a fence is refused on a drift that's over four meters deep" {
   expect winter.refusal_at(20.05) == :too_deep
 }
 
+test "a fence can be set on a drift that's just under four meters deep" {
+  var winter = Winter(1)
+  while winter.snow.pack.depth(200) < 799 {
+    winter.snow.blow_in(Flake { at: Vec2.zero(), velocity: Vec2.zero(), weight: 0 })
+    winter.snow.settle(0, 200)
+  }
+
+  winter.step(0.01)
+  expect winter.refusal_at(20.05) is none
+}
+
+test "pulling up a fence leaves those that were set before and after it" {
+  var winter = Winter(1)
+  winter.set_fence(winter.plan_fence(20, 2, 0))
+  expect winter.pull_up_fence(13) and winter.fences.map(fence => fence.x) == [6, 20]
+}
+
 test "a fence can be set right up to the verges and the edges" {
   (x, refusal) = each(
     (0.99, some(Refusal.off_the_field)),
