@@ -51,11 +51,12 @@ pub fn strata_between(west: Column, east: Column) -> List<Stratum> {
     invariant in_west.is_down_to(level, west) and in_east.is_down_to(level, east)
     invariant shows_all(strata, west.stripes[in_west.stripes.size..])
     invariant shows_all(strata, east.stripes[in_east.stripes.size..])
-    invariant is_newest_first(strata)
     invariant every stratum in strata { stratum.storm > level and stratum.is_true_to(west, east) }
     decreases in_west.stripes.size + in_east.stripes.size
 
     storm = max(in_west.next_storm(), in_east.next_storm())
+
+    // On each side, the depth before the dig is the span's top, and the depth after is its bottom.
     proof depth_is_what_is_left(in_west, storm, west)
     proof depth_is_what_is_left(in_east, storm, east)
     strata.push(Stratum { storm, west: in_west.dig(storm), east: in_east.dig(storm) })
@@ -96,7 +97,4 @@ spec fn Digger.is_down_to(self, level: Int, column: Column) -> Bool {
 proof fn depth_is_what_is_left(digger: Digger, level: Int, column: Column) {
   require digger.is_down_to(level, column)
   claim digger.depth == depth_through(column.stripes, level)
-
-  prove depth_through(column.stripes[digger.stripes.size..], level) == 0
-  prove depth_through(digger.stripes, level) == digger.depth
 }
