@@ -77,6 +77,14 @@ test "pulling up a fence leaves those that were set before and after it" {
   expect winter.pull_up_fence(13) and winter.fences.map(fence => fence.x) == [6, 20]
 }
 
+test "of two fences that are within reach, the nearer is pulled up" {
+  var winter = Winter(1)
+  for x in each([18, 19], [19, 18]) { winter.set_fence(winter.plan_fence(F32(x), 2, 0)) }
+  (tapped, left) = each((18.15, 19), (18.85, 18))
+  expect winter.pull_up_fence(F32(tapped))
+  expect winter.fences.map(fence => fence.x) == [6, 13, F32(left)]
+}
+
 test "a fence can be set right up to the verges and the edges" {
   (x, refusal) = each(
     (0.99, some(Refusal.off_the_field)),
