@@ -118,9 +118,26 @@ pub fn Winter.set_fence(edit self, fence: Fence) {
   @fences.push(fence)
 }
 
+spec fn Winter.can_reach(self, fence: Fence, x: F32) -> Bool {
+  @is_standing(fence) and (fence.x - x).abs() < 0.9
+}
+
 // Returns false if no fence is standing near x.
 pub fn Winter.pull_up_fence(edit self, x: F32) -> Bool {
+  spec was = old self
   claim @fences.size == old @fences.size - Int(result) and identical(@snow, old @snow)
+  claim result == any fence in was.fences { was.can_reach(fence, x) }
+
+  // The player never loses a fence when another stood nearer to the tap, and the rest all stay.
+  claim if result {
+    any k, pulled in was.fences {
+      identical(@fences, was.fences[..k] + was.fences[k + 1..])
+        and was.can_reach(pulled, x)
+        and not any other in was.fences {
+          was.is_standing(other) and (other.x - x).abs() < (pulled.x - x).abs()
+        }
+    }
+  }
 
   index = @standing_fence_near(x) else return false
   _ = @fences.remove(index)
