@@ -86,8 +86,25 @@ pub fn Winter.fences_left(self) -> Int {
   max(fence_supply - @fences.count(fence => @is_standing(fence)), 0)
 }
 
+// The index of the nearest standing fence, if one is within reach of x.
 fn Winter.standing_fence_near(self, x: F32) -> Size? {
-  @fences.find_where(fence => @is_standing(fence) and (fence.x - x).abs() < arms_reach)
+  var nearest: Size? = none, least = arms_reach
+  for index, fence in @fences {
+    invariant if nearest is some(k) {
+      k < index and @can_reach(@fences[k], x) and identical(least, (@fences[k].x - x).abs())
+    } else {
+      identical(least, arms_reach)
+    }
+
+    invariant not any k in 0..index {
+      @is_standing(@fences[k]) and (@fences[k].x - x).abs() < least
+    }
+
+    distance = (fence.x - x).abs()
+    if @is_standing(fence) and distance < least { (nearest, least) = (index, distance) }
+  }
+
+  nearest
 }
 
 // Why a fence can't be set at x, or none if it can.
