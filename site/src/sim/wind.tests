@@ -73,3 +73,9 @@ test "every fence gives shelter, however many there are" {
   wind = Wind(10, 0, Snowpack(), fences)
   expect fences.all(fence => wind.scour_at(fence.x + 0.5) < 2)
 }
+
+test "a tall, open fence leaves the calm behind a low, solid one, and the calm by the houses" {
+  (solid, open) = (fence_at_ten(gap: 0, height: 1), Fence { x: 8, foot: 0, height: 4, gap: 0.6 })
+  expect Wind(10, 0, Snowpack(), each([solid, open], [open, solid])).scour_at(10.5) < 2
+  expect scour(Fence { ..open, x: 26 }, 31) < 2
+}
