@@ -79,3 +79,33 @@ test "a tall, open fence leaves the calm behind a low, solid one, and the calm b
   expect Wind(10, 0, Snowpack(), each([solid, open], [open, solid])).scour_at(10.5) < 2
   expect scour(Fence { ..open, x: 26 }, 31) < 2
 }
+
+data Choice { place: u8, foot: u8, height: u8, gap: u8 }
+type Choices = List<Choice> where it.size <= 6
+
+fn Choice.fence(self) -> Fence {
+  Fence {
+    x: 1 + F32(@place) * 0.18,
+    foot: F32(@foot) / 64,
+    height: 1 + F32(@height % 7) / 2,
+    gap: F32(@gap % 6) * 0.12,
+  }
+}
+
+test "no fence makes the wind faster anywhere, whatever else gives shelter there" (
+  choices: Choices,
+  is_westerly: Bool,
+) {
+  var pack = Snowpack()
+  for k in 0..400 * 3 { pack.add(150 + k % 3) }
+
+  (speed, fences) = (F32(if is_westerly { 20 } else { -20 }), choices.map(choice => choice.fence()))
+  with_all = Wind(speed, 0, pack, fences)
+  for left_out in 0..fences.size {
+    without = Wind(speed, 0, pack, fences[..left_out] + fences[left_out + 1..])
+    for k in 0..48 * 16 {
+      at = vec2(F32(k / 16) + 0.55, F32(k % 16) / 2)
+      expect with_all.velocity_at(at).x / speed <= without.velocity_at(at).x / speed
+    }
+  }
+}
