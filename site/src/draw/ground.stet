@@ -22,12 +22,7 @@ pub fn air_at(profile: Profile, x: F32) -> Air {
     profile.items()[place_at(x + column_width / 2)],
   )
   t = fract(x / column_width - 0.5)
-  Air {
-    surface: mix(west.surface, east.surface, t),
-    slope: mix(west.slope, east.slope, t),
-    roof: mix(west.roof, east.roof, t),
-    calm: mix(west.calm, east.calm, t),
-  }
+  Air { surface: mix(west.surface, east.surface, t), slope: mix(west.slope, east.slope, t) }
 }
 
 // Where the shadow of a point that's one meter above x falls, measured from x.
