@@ -80,6 +80,15 @@ test "a flake doesn't land on snow that another has just knocked away" {
   expect snow.pack.depth(100) == 19
 }
 
+test "a flake hops from the top of snow that has only just settled" {
+  var snow = blanket(0), dice = Dice { seed: 1 }
+  snow.blow_in(Flake { at: vec2(10.05, 0.099), velocity: vec2(9, 0), weight: 1 })
+
+  // The wind was worked out before the blanket was there.
+  advance(edit snow, edit dice, Wind(20, 0, Snowpack(), []), [], 0.0001, 0)
+  expect snow.airborne.map(flake => flake.has_landed_on(snow.pack)) == [false, false]
+}
+
 // Whether a flake gets past the fence in a step, when it starts `away` meters upwind at height y.
 fn gets_past(fence: Fence, away: F32, y: F32, velocity: Vec2, pack: Snowpack) -> Bool {
   flake = Flake { at: vec2(fence.x - away * heading(velocity.x), y), velocity, weight: 1 }
