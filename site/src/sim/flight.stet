@@ -1,7 +1,7 @@
 // How flakes blow in, fly, hop and come to rest. This decides what each one does, and Snow keeps
 // the count.
 import shading { Vec2, direction, mix, smoothstep, vec2 }
-import ../rules/flake { Flake, field_width, middle_of, place_at }
+import ../rules/flake { Flake, field_width, meters_deep, middle_of, place_at }
 import ../rules/snow { Snow }
 import ../rules/snowpack { Place, Snowpack, column_count }
 import ./dice { Dice }
@@ -146,9 +146,22 @@ fn height_at(x: F32, from: Vec2, to: Vec2, wind: Wind) -> F32 {
   max(mix(from.y, to.y, (x - from.x) / (to.x - from.x)), wind.air_at(x).surface)
 }
 
+// The limit of a kilometer is only there because an F32 can't add a little to a vast depth.
+spec fn springs_from(hopped: Flake, landed: Flake, pack: Snowpack) -> Bool {
+  identical(hopped.at.x, landed.at.x)
+    and (meters_deep(pack.depth(place_at(landed.at.x))) > 1000 or not hopped.has_landed_on(pack))
+}
+
 fn land(edit snow: Snow, edit dice: Dice, wind: Wind, index: Size) {
   require index < snow.airborne.size
   proved require snow.airborne[index].has_landed_on(snow.pack)
+  spec landed = old snow.airborne[index]
+
+  // Neither the striker nor what it kicks loose sets out inside the snow, or from another place.
+  claim before Snow.strike(struck, _, kicked) { springs_from(kicked, landed, struck.pack) }
+  claim before Snow.steer(struck, steered, hopped) {
+    steered == index and springs_from(hopped, landed, struck.pack)
+  }
 
   flake = snow.airborne[index]
   snow.strike(index, hop(flake, edit dice, wind))
