@@ -164,11 +164,11 @@ fn land(edit snow: Snow, edit dice: Dice, wind: Wind, index: Size) {
   }
 
   flake = snow.airborne[index]
-  snow.strike(index, hop(flake, edit dice, wind))
+  snow.strike(index, hop(flake, edit dice, snow.pack))
   if dice.roll() < chance_of_settling(wind.scour_at(flake.at.x), snow.airborne.size) {
     snow.settle(index, resting_place(snow.pack, wind, place_at(flake.at.x)))
   } else {
-    snow.steer(index, hop(flake, edit dice, wind))
+    snow.steer(index, hop(flake, edit dice, snow.pack))
   }
 }
 
@@ -177,10 +177,10 @@ fn chance_of_settling(scour: F32, airborne: Size) -> F32 {
 }
 
 // A flake that springs up from where this one landed. Most hops are low, and a few are high.
-fn hop(landed: Flake, edit dice: Dice, wind: Wind) -> Flake {
+fn hop(landed: Flake, edit dice: Dice, pack: Snowpack) -> Flake {
   lift = 1 + landed.velocity.x.abs() * mix(0.25, 1.3, dice.roll().powi(3))
   Flake {
-    at: vec2(landed.at.x, wind.air_at(landed.at.x).surface + 0.02),
+    at: vec2(landed.at.x, meters_deep(pack.depth(place_at(landed.at.x))) + 0.02),
     velocity: vec2(landed.velocity.x * dice.between(0.2, 0.7), lift),
     weight: dice.between(0.3, 1),
   }

@@ -128,7 +128,7 @@ test "a flake hops up and onward from where it landed, in a wind from either sid
   speed = F32(each(12, -12))
   var dice = Dice { seed }
   landed = Flake { at: vec2(10, -0.05), velocity: vec2(speed, -2), weight: 1 }
-  hopped = hop(landed, edit dice, Wind(speed, 0, Snowpack(), []))
+  hopped = hop(landed, edit dice, Snowpack())
   expect hopped.at.x == 10 and 0 < hopped.at.y < 0.05
   expect 0 < hopped.velocity.x / speed < 1 and hopped.velocity.y > 0
 }
