@@ -17,6 +17,10 @@ test "a lull isn't reported as a storm" {
   expect describe(weather, 5) == "Lull: 3 m/s from the west"
 }
 
+test "a winter that's begun while paused is reported as the storm that it opens in" {
+  expect Readout.of(Winter(1), none).weather == "Storm 5: 12 m/s from the west"
+}
+
 test "the forecast is of the next storm, and not of the wind that's blowing" {
   set_time_limit(5m)
   seed = List.filled_by(100, k => u32(k)).first_where(turns_east) else panic("no storm is easterly")
