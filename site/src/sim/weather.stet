@@ -21,6 +21,8 @@ pub type Weather {
   seconds_left: F32 = 16,
   dice: Dice,
 }
+  // A strong wind is never called a lull, nor a light one a storm.
+  claim if @is_stormy { @speed.abs() > 4 } else { not (@speed.abs() > 7) }
 
 pub fn Weather.new(seed: u32) -> Weather { Weather { dice: Dice { seed } } }
 
