@@ -12,10 +12,10 @@ const buried_fence = Fence { x: 6, foot: 0, height: 1.5, gap: 0.12 }
 
 pub const fences: List<Fence> = [buried_fence, Fence { x: 13, foot: 0, height: 3, gap: 0.24 }]
 
+// The storm that follows the autumn's last is the one that a winter opens in.
 pub fn snow() -> Snow {
   var fallen = Snow()
   for storm in 1..=storms {
-    if storm > 1 { fallen.begin_storm() }
     for place in 0..column_count {
       depth = (depth_after(F32(storm), middle_of(place)) / meters_deep(1)).to_int_clamped()
       while fallen.pack.depth(place) < depth {
@@ -23,6 +23,8 @@ pub fn snow() -> Snow {
         fallen.settle(0, place)
       }
     }
+
+    fallen.begin_storm()
   }
 
   fallen

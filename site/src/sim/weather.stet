@@ -15,7 +15,7 @@ const storm_ends_at: F32 = 4
 // It has its own dice, so that a fence can't change which storms come.
 pub type Weather {
   pub readonly speed: F32 = 12,
-  pub readonly is_stormy: Bool = false,
+  pub readonly is_stormy: Bool = true,
   pub readonly forecast: F32 = 16,
   goal: F32 = 13,
   seconds_left: F32 = 16,

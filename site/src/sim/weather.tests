@@ -7,7 +7,8 @@ fn pass(edit weather: Weather, seconds: Int) -> Int {
 
 test "storms and lulls take turns by themselves" {
   var weather = Weather(1)
-  expect pass(edit weather, 10) == 1 and weather.is_stormy
+  expect weather.is_stormy
+  expect pass(edit weather, 10) == 0 and weather.is_stormy
   expect pass(edit weather, 15) == 0 and not weather.is_stormy
   expect pass(edit weather, 15) == 1 and weather.is_stormy
 }
