@@ -144,6 +144,17 @@ test "a tap sets a fence of the chosen height and gaps, and another pulls it up"
   expect tab.is_visible("The plough needs the road and its verges clear.")
 }
 
+test "a right click leaves a fence standing" {
+  set_time_limit(10m)
+  tab = open_world()
+  point_at(tab, 13)
+  tab.right_click(css("canvas"))
+  wait(50ms)
+  expect tab.texts(css(".supply")) == ["4 fences left"]
+  tap(tab, 13)
+  expect tab.texts(css(".supply")) == ["5 fences left"]
+}
+
 fn ledger(tab: BrowserTab) -> List<Int> {
   tab.texts(css(".ledger dd")).filter_map(text => text.replace(",", "").to_int())
 }
