@@ -4,12 +4,18 @@ import ./sim/winter { Winter }
 
 with test_tabs
 
-// The window shows 20 pixels to the meter, with the ground 420 pixels down.
-fn open_world() -> BrowserTab {
+fn open_window(width: Int, height: Int) -> BrowserTab {
   tab = open_blank_tab()
   tab.add_gpu()
-  tab.resize(960, 600)
+  tab.resize(width, height)
   tab.visit("/")
+  tab.set_gpu_drawing(false)
+  tab
+}
+
+// The window shows 20 pixels to the meter, with the ground 420 pixels down.
+fn open_world() -> BrowserTab {
+  tab = open_window(960, 600)
   watch(tab, 100ms)
   tab
 }
@@ -146,12 +152,16 @@ test "a tap sets a fence of the chosen height and gaps, and another pulls it up"
 
 test "a right click leaves a fence standing" {
   set_time_limit(10m)
-  tab = open_world()
+  tab = open_window(960, 600)
+  wait(50ms)
   point_at(tab, 13)
   tab.right_click(css("canvas"))
   wait(50ms)
   expect tab.texts(css(".supply")) == ["4 fences left"]
-  tap(tab, 13)
+
+  tab.pointer_down()
+  tab.pointer_up()
+  wait(50ms)
   expect tab.texts(css(".supply")) == ["5 fences left"]
 }
 

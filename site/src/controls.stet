@@ -47,7 +47,11 @@ fn in_window(event: PointerEvent) -> Vec2 {
   vec2(share_of_width(event.x, event), F32(event.y / max(event.height, 1.0)))
 }
 
-pub fn press(event: PointerEvent) { @pointers.press(event) }
+// Only a mouse's main button counts, so that opening the browser's menu changes nothing.
+pub fn press(event: PointerEvent) {
+  if event.button == 0 { @pointers.press(event) }
+}
+
 pub fn cancel(event: PointerEvent) { @pointers.cancel(event) }
 pub fn leave() { @aim = none }
 
