@@ -336,6 +336,17 @@ test "the keys set a fence and open the help" {
   expect tab.is_visible("3 fences left") and tab.count(css(".hint")) == 0
 }
 
+test "the keys zoom in on the road's lamp, and out again" {
+  set_time_limit(10m)
+  tab = open_world()
+  tab.press("z")
+  watch(tab, 50ms)
+  expect is_green(look(tab, 24 + 1.5 * 5, 1.5 * 2.28)) and not is_green(look(tab, 29, 2.28))
+  tab.press("x")
+  watch(tab, 50ms)
+  expect is_green(look(tab, 29, 2.28))
+}
+
 test "the winter outlasts the loss of the GPU" {
   set_time_limit(10m)
   tab = open_world()
