@@ -347,6 +347,19 @@ test "the keys zoom in on the road's lamp, and out again" {
   expect is_green(look(tab, 29, 2.28))
 }
 
+test "the keys reach both ends of the field, in a window of any shape and at any zoom" {
+  set_time_limit(10m)
+  (width, height, zooms) = each((300, 600, 0), (600, 300, 4))
+  key = each("a", "d")
+  tab = open_window(width, height)
+  for _ in 0..zooms { tab.press("z") }
+  for _ in 0..7 { tab.press("shift+{key}") }
+  for _ in 0..25 { tab.press(key) }
+  tab.press("s")
+  wait(50ms)
+  expect tab.is_visible("That's too near the edge of the field.")
+}
+
 test "the winter outlasts the loss of the GPU" {
   set_time_limit(10m)
   tab = open_world()
