@@ -4,7 +4,15 @@ import widgets/dialog
 import widgets/shortcuts { Command }
 import ./controls
 
-type Action = aim(F32) | use_tool | gale(F32) | choose(controls.Tool) | pace(controls.Pace) | help
+type Action =
+  | aim(F32)
+  | use_tool
+  | gale(F32)
+  | zoom(F32)
+  | slide(F32)
+  | choose(controls.Tool)
+  | pace(controls.Pace)
+  | help
 
 const commands: List<Command<Action>> = [
   Command { id: :choose(:fence), label: "Choose the fence", keys: "f" },
@@ -14,6 +22,10 @@ const commands: List<Command<Action>> = [
   Command { id: :use_tool, label: "Set, pull up or cut there", keys: "s" },
   Command { id: :gale(-0.1), label: "Blow toward the west", keys: "q" },
   Command { id: :gale(0.1), label: "Blow toward the east", keys: "e" },
+  Command { id: :zoom(1.5), label: "Zoom in", keys: "z" },
+  Command { id: :zoom(1 / 1.5), label: "Zoom out", keys: "x" },
+  Command { id: :slide(0.25), label: "Look further west", keys: "shift+a" },
+  Command { id: :slide(-0.25), label: "Look further east", keys: "shift+d" },
   Command { id: :pace(:paused), label: "Pause or go on", keys: "p" },
   Command { id: :help, label: "Show this help", keys: "?" },
 ]
@@ -29,6 +41,8 @@ pub fn press_key(event: KeyEvent) {
     :aim(distance) => controls.move_aim(distance)
     :use_tool => controls.use_tool(controls.aim else 0.5)
     :gale(distance) => controls.order(:blow(vec2(0.5, 0.5), distance))
+    :zoom(scale) => controls.order(:move_camera(controls.aim else 0.5, scale, 0))
+    :slide(distance) => controls.order(:move_camera(0.5, 1, distance))
     :choose(tool) => controls.choose(tool)
     :pace(pace) => controls.toggle_pace(pace)
     :help => open()
