@@ -360,6 +360,16 @@ test "the keys reach both ends of the field, in a window of any shape and at any
   expect tab.is_visible("That's too near the edge of the field.")
 }
 
+fn is_marked(tab: BrowserTab, x: F64) -> Bool { look(tab, x, -0.5).r > look(tab, x, -0.5).b + 150 }
+
+test "the picture marks where the keys are aimed" {
+  set_time_limit(20m)
+  tab = open_window(960, 600)
+  for key in ["c", "a"] { tab.press(key) }
+  watch(tab, 50ms)
+  expect is_marked(tab, 23.04)
+}
+
 test "the winter outlasts the loss of the GPU" {
   set_time_limit(10m)
   tab = open_world()
