@@ -362,12 +362,21 @@ test "the keys reach both ends of the field, in a window of any shape and at any
 
 fn is_marked(tab: BrowserTab, x: F64) -> Bool { look(tab, x, -0.5).r > look(tab, x, -0.5).b + 150 }
 
-test "the picture marks where the keys are aimed" {
+test "the picture marks where the keys are aimed, whatever would happen there" {
   set_time_limit(20m)
   tab = open_window(960, 600)
   for key in ["c", "a"] { tab.press(key) }
   watch(tab, 50ms)
   expect is_marked(tab, 23.04)
+
+  // A fence would be refused at the first, set at the second and pulled up at the third.
+  places = [27.84, 20.16, 13.44]
+  tab.press("f")
+  for k, (key, presses) in [("d", 5), ("a", 8), ("a", 7)] {
+    for _ in 0..presses { tab.press(key) }
+    watch(tab, 50ms)
+    expect places.filter(x => is_marked(tab, x)) == [places[k]]
+  }
 }
 
 test "the winter outlasts the loss of the GPU" {
