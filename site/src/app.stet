@@ -75,7 +75,7 @@ fn pass_input(edit world: World) {
     world.obey(order) catch refusal { toasts.show(refusal.reason) }
   }
 
-  world.hover(if controls.tool == :fence { controls.aim } else { none }, controls.design)
+  world.hover(controls.aim, if controls.tool == :fence { controls.design } else { none })
 }
 
 view Page() {

@@ -28,11 +28,13 @@ pub type Order =
 // A drag across the whole window would add this many meters a second to the wind.
 const drag_strength: F32 = 70
 
-// `wind_run` is how far the wind has traveled, in meters. `plan` is the fence that a tap would set.
+// `wind_run` is how far the wind has traveled, and `aim` is where the player is pointing, both in
+// meters. `plan` is the fence that a tap would set.
 pub type World {
   winter: Winter,
   camera: Camera,
   wind_run: F64 = 0,
+  aim: F32? = none,
   plan: Fence? = none,
   cut: Cut? = none,
   streaks: List<Streak> = [],
@@ -63,9 +65,10 @@ fn World.blow(edit self, at: Vec2, distance: F32) {
   @streaks.push(Streak { at: at + scatter, speed: heading(distance) * 16 })
 }
 
-pub fn World.hover(edit self, place: F32?, design: Design) {
-  @plan = none
-  fence = @fence_at(place else return, design)
+// `design` is none unless the fence is the chosen tool.
+pub fn World.hover(edit self, place: F32?, design: Design?) {
+  (@aim, @plan) = (place.map(share => @x_at(share)), none)
+  fence = @fence_at(place else return, design else return)
   if @winter.refusal_at(fence.x) is none { @plan = fence }
 }
 
@@ -90,7 +93,7 @@ pub fn World.draw(self, canvas: HTMLCanvasElement) {
   light = Light(F32(@winter.seconds), @winter.wind.speed, F32(@wind_run), pixel)
   frame.render_to_screen(black, (edit pass) => {
     pass.camera = view
-    scene.draw(edit pass, @winter, light, @plan, @cut)
+    scene.draw(edit pass, @winter, light, @aim, @plan, @cut)
     gusts.draw_streaks(edit pass, @streaks)
   })
 }

@@ -5,6 +5,7 @@ import ../rules/flake { place_at }
 import ../rules/road
 import ../sim/fence { Fence }
 import ../sim/winter { Winter }
+import ./aim { draw_mark }
 import ./animal
 import ./coast
 import ./cut { Cut }
@@ -17,7 +18,7 @@ import ./roadway { Gate }
 import ./vehicles
 import ./village
 
-pub fn draw(edit pass: RenderPass, winter: Winter, light: Light, plan: Fence?, opened: Cut?) {
+pub fn draw(edit pass: RenderPass, winter: Winter, light: Light, aim: F32?, plan: Fence?, opened: Cut?) {
   profile = gpu.Buffer.of(winter.wind.columns)
   traffic = vehicles.on_the_road(winter.traffic)
   gate = Gate { is_closed: winter.is_road_closed(), lowered: winter.gate_lowered }
@@ -32,6 +33,7 @@ pub fn draw(edit pass: RenderPass, winter: Winter, light: Light, plan: Fence?, o
   if plan is some(fence) { fences.draw_plan(edit pass, fence, profile, light) }
   flakes.draw(edit pass, winter.snow.airborne, light)
   vehicles.draw(edit pass, traffic.filter(vehicle => vehicle.at.y < 0), light)
+  if aim is some(x) { draw_mark(edit pass, x, light) }
 }
 
 fn draw_land(edit pass: RenderPass, winter: Winter, profile: Profile, light: Light) {
