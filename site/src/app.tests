@@ -1,5 +1,5 @@
 import shading { Vec3, vec3 }
-import test_tabs { BrowserTab, TestColor, css, open_blank_tab, open_tab, wait }
+import test_tabs { BoundingBox, BrowserTab, TestColor, css, open_blank_tab, open_tab, wait }
 import ./sim/winter { Winter }
 
 with test_tabs
@@ -249,6 +249,24 @@ test "a cut shows a stripe for each storm, and the fence that they buried" {
   tab.click("Fill in")
   watch(tab, 50ms)
   expect tab.count(css(".stripes")) == 0 and not is_tinted(look(tab, 4.75, 0.3), 79, 143, 208)
+}
+
+fn open_cut(width: Int, height: Int) -> BrowserTab {
+  tab = open_window(width, height)
+  for key in ["c", "s"] { tab.press(key) }
+  wait(50ms)
+  tab
+}
+
+// The part of a window that drifts would fill if they were this many meters deep.
+fn drifts(width: Int, height: Int, meters: F64) -> BoundingBox {
+  deep = meters * max(F64(width) / 48, F64(height) / 64)
+  BoundingBox { x: 0, y: F64(height) * 0.7 - deep, width: F64(width), height: deep }
+}
+
+test "on a phone that's held sideways, a cut's list doesn't hide the autumn's drift" {
+  set_time_limit(10m)
+  expect not open_cut(667, 320).bounding_box(css(".stripes")).overlaps(drifts(667, 320, 2))
 }
 
 // Which of the first six storms' tints a color is most like, however brightly it's lit.
