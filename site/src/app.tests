@@ -269,6 +269,22 @@ test "on a phone that's held sideways, a cut's list doesn't hide the autumn's dr
   expect not open_cut(667, 320).bounding_box(css(".stripes")).overlaps(drifts(667, 320, 2))
 }
 
+test "in windows of many sizes, a cut's list is clear of the drifts and the other panels" {
+  set_time_limit(20m)
+  tab = open_cut(960, 600)
+  for width in [390, 568, 667, 767, 769, 960, 1248, 1249, 1600] {
+    for height in [320, 390, 480, 481, 640, 641, 900] {
+      // No screen is a strip, or that small both ways.
+      if width * 2 > height * 5 or (width < 500 and height < 600) { continue }
+      tab.resize(width, height)
+      list = tab.bounding_box(css(".stripes"))
+      others = tab.bounding_boxes(css(".report, .ledger, .toolbar")) + [drifts(width, height, 6)]
+      expect (width, height, others.count(other => other.overlaps(list))) == (width, height, 0)
+      expect list.x + list.width <= F64(width) and list.y + list.height <= F64(height)
+    }
+  }
+}
+
 // Which of the first six storms' tints a color is most like, however brightly it's lit.
 fn nearest_tint(color: TestColor) -> Int {
   tints = [
