@@ -54,16 +54,17 @@ dialog { background: #16244a; }
 .panel p, .panel dd { margin: 0; }
 .aside, .ledger dt { color: #b4c3e4; }
 
+main { --report-width: 16.5rem; --ledger-width: 12rem; }
 .report, .ledger { top: 0.75rem; background: rgb(16 28 60 / 0.62); pointer-events: none; }
 
-.report { left: 0.75rem; width: 16.5rem; }
+.report { left: 0.75rem; width: var(--report-width); }
 .report h2 { margin: 0; font-size: 1.25em; color: #8df0b4; }
 .report h2.closed { color: #ff9c8e; }
 .report progress { display: block; width: 100%; height: 0.3rem; margin-block: 0.35rem; }
 .report progress, .report progress::-webkit-progress-bar { background: rgb(255 255 255 / 0.15); }
 .report .weather { margin-top: 0.4rem; }
 
-.ledger { right: 0.75rem; width: 12rem; display: block; }
+.ledger { right: 0.75rem; width: var(--ledger-width); display: block; }
 .ledger dt { font-size: inherit; }
 .ledger div { display: flex; justify-content: space-between; }
 .ledger div:last-child { margin-top: 0.2rem; padding-top: 0.2rem; border-top: 1px solid #b4c3e4; }
@@ -80,9 +81,18 @@ dialog { background: #16244a; }
   .stripes { top: 10.5rem; }
 }
 
-@media (max-width: 34rem), (max-height: 30rem) {
+@media (max-width: 34rem), (max-height: 30rem), (max-width: 48rem) and (max-height: 40rem) {
   .panel { padding: 0.45rem 0.6rem; font-size: 0.7rem; }
-  .report { width: min(13.5rem, 54vw); }
-  .ledger { width: min(9.5rem, 37vw); }
+  main { --report-width: min(13.5rem, 54vw); --ledger-width: min(9.5rem, 37vw); }
   .toolbar label { width: 6rem; font-size: inherit; }
+}
+
+/* In a window that's on its side, that would hide the drifts, so they go beside the report. */
+@media (48rem < width <= 78rem), (34rem < width <= 48rem) and (max-height: 40rem) {
+  .stripes {
+    top: 0.75rem;
+    left: calc(var(--report-width) + 1.25rem);
+    max-width: calc(100vw - var(--report-width) - var(--ledger-width) - 2.5rem);
+  }
+  .stripes ol { max-height: calc(40vh - 4.5rem); }
 }
