@@ -18,6 +18,7 @@ import ./toolbar { Toolbar }
 import ./world { World }
 
 // Nothing on the page goes around these functions, whose claims say when they may change the snow.
+claim never uses Snow.blow_in except [flight.blow_in, autumn.snow]
 claim never uses Snow.steer except [flight.advance]
 claim never uses Snow.strike except [flight.advance]
 claim never uses Snow.settle except [flight.advance, autumn.snow]

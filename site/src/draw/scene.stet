@@ -18,7 +18,14 @@ import ./roadway { Gate }
 import ./vehicles
 import ./village
 
-pub fn draw(edit pass: RenderPass, winter: Winter, light: Light, aim: F32?, plan: Fence?, opened: Cut?) {
+pub fn draw(
+  edit pass: RenderPass,
+  winter: Winter,
+  light: Light,
+  aim: F32?,
+  plan: Fence?,
+  opened: Cut?,
+) {
   profile = gpu.Buffer.of(winter.wind.columns)
   traffic = vehicles.on_the_road(winter.traffic)
   gate = Gate { is_closed: winter.is_road_closed(), lowered: winter.gate_lowered }

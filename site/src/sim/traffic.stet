@@ -11,7 +11,7 @@ import ./wind { heading }
 
 pub const hilltop: F32 = 7
 pub const out_of_sight: F32 = -17
-const stop_line: F32 = 0.6
+pub const stop_line: F32 = 0.6
 
 const chute = vec2(32, 3)
 const flakes_a_second: F32 = 1800

@@ -7,7 +7,7 @@ import ./dice { Dice }
 import ./fence { Fence }
 import ./flight
 import ./fox { Fox }
-import ./traffic { Traffic }
+import ./traffic { Traffic, stop_line }
 import ./weather { Weather }
 import ./wind { Wind }
 
@@ -58,6 +58,11 @@ pub fn Winter.step(edit self, seconds: F32) {
     == old @snow.pack.storm + Int(@weather.is_stormy and not old @weather.is_stormy)
   claim identical(@fences, old @fences)
   claim before flight.step(_, _, _, in_the_way, _) { identical(in_the_way, old @fences) }
+
+  // No truck passes the stop line of a road that the page shows as closed.
+  claim if @is_road_closed() and old @traffic.truck >= stop_line {
+    not (@traffic.truck < stop_line) and @traffic.trips == old @traffic.trips
+  }
 
   @seconds += seconds
   if @weather.step(seconds) { @snow.begin_storm() }
