@@ -11,7 +11,7 @@ import ./traffic { Traffic, stop_line }
 import ./weather { Weather }
 import ./wind { Wind }
 
-// This many fences can stand at once. Those that are buried don't count.
+// No fence can be set while this many stand. Those that are buried don't count.
 const fence_supply = 5
 
 // How near a fence has to be to pull it up, which is also how close two can stand.
