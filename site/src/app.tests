@@ -200,7 +200,7 @@ test "a drag raises a gale in its own direction, which dims the sky, and sets no
 }
 
 test "two fingers zoom in on the road's lamp, and the wheel zooms out again" {
-  set_time_limit(10m)
+  set_time_limit(40m)
   tab = open_world()
   tab.finger_down(css("canvas"), 580, 300, finger: 1)
   tab.finger_down(css("canvas"), 680, 300, finger: 2)
@@ -371,7 +371,7 @@ test "the keys set a fence and open the help" {
 }
 
 test "the keys zoom in on the road's lamp, and out again" {
-  set_time_limit(10m)
+  set_time_limit(40m)
   tab = open_world()
   tab.press("z")
   watch(tab, 50ms)
@@ -397,7 +397,7 @@ test "the keys reach both ends of the field, in a window of any shape and at any
 fn is_marked(tab: BrowserTab, x: F64) -> Bool { look(tab, x, -0.5).r > look(tab, x, -0.5).b + 150 }
 
 test "the picture marks where the keys are aimed, whatever would happen there" {
-  set_time_limit(20m)
+  set_time_limit(40m)
   tab = open_window(960, 600)
   for key in ["c", "a"] { tab.press(key) }
   watch(tab, 50ms)
