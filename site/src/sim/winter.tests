@@ -129,3 +129,20 @@ test "the gate and the score follow the road" {
   pass(edit winter, 2)
   expect winter.gate_lowered == 0 and winter.percent_open() == 55
 }
+
+fn counts(winter: Winter) -> (Int, Int, Int, Int) {
+  (winter.snow.airborne.size, winter.snow.pack.lying, winter.snow.counted_out, winter.snow.blown_in)
+}
+
+test "left alone, a winter runs for ten minutes, and then stops where it is" {
+  set_time_limit(20m)
+  var winter = Winter(1)
+  pass(edit winter, 599)
+  expect counts(winter).3 < 372_665
+  pass(edit winter, 1)
+  expect counts(winter) == (2_736, 163_484, 206_445, 372_665) and winter.percent_open() == 63
+  expect winter.snow.pack.storm == 21 and not winter.weather.is_stormy
+
+  pass(edit winter, 60)
+  expect counts(winter) == (2_736, 163_484, 206_445, 372_665) and winter.percent_open() == 63
+}
