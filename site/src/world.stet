@@ -46,6 +46,11 @@ pub fn World.new(seed: u32) -> World { World { winter: Winter(seed), camera: Cam
 pub fn World.resize(edit self, aspect: F32) { @camera.resize(aspect) }
 
 pub fn World.obey(edit self, order: Order) {
+  // Nothing that the player asks for changes a winter that has had its ten minutes.
+  claim if old @winter.seconds >= 600 and order is not :new_winter(_) {
+    identical(@winter, old @winter) and identical(@streaks, old @streaks)
+  }
+
   match order {
     :new_winter(seed) => (@winter, @cut) = (Winter(seed), none)
     :cut(place) => @cut = Cut { probe: place_at(@x_at(place)) }
@@ -79,6 +84,8 @@ fn World.fence_at(self, place: F32, design: Design) -> Fence {
 }
 
 pub fn World.step(edit self, seconds: F32) {
+  claim if old @winter.seconds >= 600 { identical(self, old self) }
+
   @winter.step(seconds)
   @wind_run += @winter.wind.speed * seconds
   for edit streak in @streaks { streak.age += seconds }

@@ -53,6 +53,13 @@ pub fn Winter.new(seed: u32) -> Winter {
 }
 
 pub fn Winter.step(edit self, seconds: F32) {
+  // A winter's clock runs for ten minutes, and then everything in it stops.
+  claim if old @seconds >= 600 {
+    identical(self, old self)
+  } else {
+    identical(@seconds, old @seconds + F64(seconds))
+  }
+
   // A new stripe is begun, and the old snow hardens, exactly when a lull turns into a storm.
   claim @snow.pack.storm
     == old @snow.pack.storm + Int(@weather.is_stormy and not old @weather.is_stormy)
