@@ -64,7 +64,7 @@ pub fn World.obey(edit self, order: Order) {
 }
 
 fn World.blow(edit self, at: Vec2, distance: F32) {
-  if distance == 0 { return }
+  if distance == 0 or @winter.is_over() { return }
   @winter.push_wind(distance * drag_strength)
   scatter = vec2(0, (at.x * 50).sin() * 1.5)
   @streaks.push(Streak { at: at + scatter, speed: heading(distance) * 16 })
@@ -86,6 +86,7 @@ fn World.fence_at(self, place: F32, design: Design) -> Fence {
 pub fn World.step(edit self, seconds: F32) {
   claim if old @winter.seconds >= 600 { identical(self, old self) }
 
+  if @winter.is_over() { return }
   @winter.step(seconds)
   @wind_run += @winter.wind.speed * seconds
   for edit streak in @streaks { streak.age += seconds }

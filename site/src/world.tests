@@ -1,4 +1,5 @@
 import ./rules/flake { field_width }
+import ./sim/winter { Refusal, ending_in }
 
 test "a cut lists the column that was tapped, however the view is zoomed" {
   var world = World(1)
@@ -51,4 +52,29 @@ test "in any play, no order touches the snow, and airborne flakes are over the f
       flake => 0 <= flake.at.x <= field_width and 0 < flake.at.y < 40
     )
   }
+}
+
+test "a finished winter shows no plan and no new streak, and can still be cut and zoomed" {
+  var world = World { ..World(1), winter: ending_in(0.09) }
+  design = Design { height: 250, gap: 24 }
+  world.obey(:blow(vec2(0.5, 0.5), 0.1))
+  world.hover(20.0 / 48, design)
+  expect world.plan is not none
+  for _ in 0..6 { world.step(1.0 / 60.0) }
+
+  world.hover(20.0 / 48, design)
+  expect world.plan is none and world.aim is not none and world.streaks.size == 1
+  finished = world
+  world.obey(:blow(vec2(0.5, 0.5), -0.8))
+  expect world.obey(:toggle_fence(20.0 / 48, design)) fails Refusal.winter_over
+  world.step(1.0 / 60.0)
+  expect world == finished
+
+  world.obey(:move_camera(0, 2, 0))
+  world.obey(:cut(6.05 / 24))
+  expect world.readout().layers?.size == 4
+
+  world.obey(:new_winter(2))
+  world.obey(:toggle_fence(20.0 / 24, design))
+  expect world.winter.fences.size == 3
 }

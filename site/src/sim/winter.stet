@@ -11,6 +11,9 @@ import ./traffic { Traffic, stop_line }
 import ./weather { Weather }
 import ./wind { Wind }
 
+// A winter ends well before its drifts are too deep for the plough.
+pub const minutes_long = 10
+
 // No fence can be set while this many stand. Those that are buried don't count.
 const fence_supply = 5
 
@@ -21,6 +24,7 @@ const arms_reach: F32 = 0.9
 const deepest_footing: F32 = 4
 
 pub table Refusal | reason: Str {
+  winter_over     | "The winter is over."
   off_the_field   | "That's too near the edge of the field."
   on_the_road     | "The plough needs the road and its verges clear."
   too_close       | "That's too near another fence."
@@ -71,6 +75,7 @@ pub fn Winter.step(edit self, seconds: F32) {
     not (@traffic.truck < stop_line) and @traffic.trips == old @traffic.trips
   }
 
+  if @is_over() { return }
   @seconds += seconds
   if @weather.step(seconds) { @snow.begin_storm() }
   @wind = Wind(@weather.speed, F32(@seconds), @snow.pack, @fences)
@@ -82,7 +87,11 @@ pub fn Winter.step(edit self, seconds: F32) {
   @gate_lowered = (@gate_lowered + (if is_closed { seconds } else { -seconds })).clamp(0, 1)
 }
 
-pub fn Winter.push_wind(edit self, speed: F32) { @weather.push(speed) }
+pub fn Winter.is_over(self) -> Bool { @seconds >= minutes_long * 60 }
+
+pub fn Winter.push_wind(edit self, speed: F32) {
+  if not @is_over() { @weather.push(speed) }
+}
 
 pub fn Winter.is_road_closed(self) -> Bool { road.is_closed(@snow.pack) }
 
@@ -121,6 +130,9 @@ fn Winter.standing_fence_near(self, x: F32) -> Size? {
 
 // Why a fence can't be set at x, or none if it can.
 pub fn Winter.refusal_at(self, x: F32) -> Refusal? {
+  claim (result == :winter_over) == (@seconds >= 600)
+
+  if @is_over() { return :winter_over }
   if not (1 <= x <= field_width - 1) { return :off_the_field }
   if F32(road.start - road.verge) <= x / column_width <= F32(road.end + road.verge) {
     return :on_the_road
@@ -154,11 +166,15 @@ spec fn Winter.can_reach(self, fence: Fence, x: F32) -> Bool {
 // Returns false if no fence is standing near x.
 pub fn Winter.pull_up_fence(edit self, x: F32) -> Bool {
   spec was = old self
-  claim @fences.size == old @fences.size - Int(result) and identical(@snow, old @snow)
-  claim result == any fence in was.fences { was.can_reach(fence, x) }
+  claim fails == (was.seconds >= 600)
+  claim if fails { identical(self, was) } else { @fences.size == was.fences.size - Int(result) }
+  claim identical(@snow, was.snow)
+  claim if succeeds {
+    result == any fence in was.fences { was.can_reach(fence, x) }
+  }
 
   // The player never loses a fence when another stood nearer to the tap, and the rest all stay.
-  claim if result {
+  claim if succeeds and result {
     any k, pulled in was.fences {
       identical(@fences, was.fences[..k] + was.fences[k + 1..])
         and was.can_reach(pulled, x)
@@ -168,6 +184,7 @@ pub fn Winter.pull_up_fence(edit self, x: F32) -> Bool {
     }
   }
 
+  if @is_over() { fail Refusal.winter_over }
   index = @standing_fence_near(x) else return false
   _ = @fences.remove(index)
   true

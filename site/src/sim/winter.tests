@@ -146,3 +146,17 @@ test "left alone, a winter runs for ten minutes, and then stops where it is" {
   pass(edit winter, 60)
   expect counts(winter) == (2_736, 163_484, 206_445, 372_665) and winter.percent_open() == 63
 }
+
+// The first winter, with its clock put forward, which saves flying ten minutes of flakes.
+pub fn ending_in(seconds: F64) -> Winter { Winter { ..Winter(1), seconds: 600 - seconds } }
+
+test "a finished winter takes no fence and no wind, and gives up no fence" {
+  var winter = ending_in(0)
+  for x in [20, 13, 31, -3] {
+    expect winter.set_fence(winter.plan_fence(F32(x), 2, 0)) fails Refusal.winter_over
+    expect winter.pull_up_fence(F32(x)) fails Refusal.winter_over
+  }
+
+  winter.push_wind(-20)
+  expect winter == ending_in(0)
+}
