@@ -58,11 +58,13 @@ main { --report-width: 16.5rem; --ledger-width: 12rem; }
 .report, .ledger { top: 0.75rem; background: rgb(16 28 60 / 0.62); pointer-events: none; }
 
 .report { left: 0.75rem; width: var(--report-width); }
+.report header { display: flex; justify-content: space-between; align-items: baseline; }
 .report h2 { margin: 0; font-size: 1.25em; color: #8df0b4; }
 .report h2.closed { color: #ff9c8e; }
 .report progress { display: block; width: 100%; height: 0.3rem; margin-block: 0.35rem; }
 .report progress, .report progress::-webkit-progress-bar { background: rgb(255 255 255 / 0.15); }
-.report .weather { margin-top: 0.4rem; }
+.report .weather, .report .ending:not(:empty) { margin-top: 0.4rem; }
+.report .ending { color: #ffd08a; }
 
 .ledger { right: 0.75rem; width: var(--ledger-width); display: block; }
 .ledger dt { font-size: inherit; }

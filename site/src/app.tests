@@ -1,5 +1,5 @@
 import shading { Vec3, vec3 }
-import test_tabs { BoundingBox, BrowserTab, TestColor, css, open_blank_tab, open_tab, wait }
+import test_tabs { BoundingBox, BrowserTab, TestColor, css, open_blank_tab, open_tab, role, wait }
 import ./sim/winter { Winter }
 
 with test_tabs
@@ -358,6 +358,78 @@ test "the winter can be paused, hurried and begun again" {
   tab.click("Start")
   wait(50ms)
   expect ledger(tab)[0] == 0 and ledger(tab)[3] < before
+}
+
+test "the report counts down the winter's own time, and the help says how long it is" {
+  set_time_limit(20m)
+  tab = open_window(960, 600)
+  wait(50ms)
+  expect tab.texts(role(:timer)) == ["10:00 left"]
+  tab.set_frame_rate(20)  // With fewer frames, the winter falls behind the page's clock.
+  wait(18.45s)
+  expect tab.texts(role(:timer)) == ["9:42 left"]
+  tab.click("Pause")
+  wait(5s)
+  expect tab.texts(role(:timer)) == ["9:42 left"]
+  tab.click("Hurry")
+  wait(2s)
+  expect tab.texts(role(:timer)) == ["9:36 left"]
+
+  // A screen reader would read out each second if it were in a status.
+  expect not tab.has_text(role(:status), "left")
+  tab.click("Help")
+  expect tab.has_text(role(:dialog), "A winter lasts 10 minutes.")
+}
+
+test "when a winter is over, the report says so, and only a cut or a new winter does anything" {
+  set_time_limit(60m)
+  tab = open_window(960, 600)
+  wait(50ms)
+  tab.click("Hurry")
+  tab.set_frame_rate(20)
+  wait(199.1s)
+  expect tab.texts(role(:timer)) == ["0:03 left"] and tab.count(css(".hint")) == 1
+  expect tab.has_text(css(".weather"), "Lull") and tab.attribute(css(".ending"), "role") == "status"
+  expect not tab.has_text(css(".report"), "over")
+
+  wait(2s)
+  report = tab.texts(css(".report p"))
+  expect report[1..]
+    == ["Open for 63% of the winter.", "The winter is over. The road was open for 63% of it."]
+  expect tab.count(role(:timer)) == 0 and tab.count(css(".hint")) == 0
+  (counts, supply) = (ledger(tab), tab.texts(css(".supply")))
+  expect counts[..3].sum() == counts[3]
+
+  toast = css("[data-kind]", showing: "The winter is over.")
+  for x in [20.0, 13.0] {
+    point_at(tab, x)
+    tab.pointer_down()
+    tab.pointer_up()
+    wait(100ms)
+    expect tab.count(toast) == 1
+    wait(6s)
+    expect tab.count(toast) == 0
+  }
+
+  drag(tab, 44, 4)
+  wait(8s)
+  expect ledger(tab) == counts and tab.texts(css(".supply")) == supply
+  expect tab.texts(css(".report p")) == report
+
+  tab.click("Cut")
+  tap(tab, 15)
+  expect tab.is_visible("14 stripes at the flag")
+  expect tab.texts(css(".stripes li"))[8..10]
+    == ["Storm 6: 54.0 cm of ice", "Storm 5: 80.0 cm of ice"]
+  expect [1.7, 1.0].map(y => nearest_tint(look(tab, 15.25, y))) == [6, 5]
+
+  tab.click("Fence")
+  tab.click("New winter")
+  tab.click("Start")
+  wait(50ms)
+  expect tab.texts(role(:timer)) == ["10:00 left"] and not tab.has_text(css(".report"), "over")
+  tap(tab, 20)
+  expect tab.is_visible("3 fences left")
 }
 
 test "the keys set a fence and open the help" {

@@ -3,6 +3,7 @@ import shading { vec2 }
 import widgets/dialog
 import widgets/shortcuts { Command }
 import ./controls
+import ./sim/winter
 
 type Action =
   | aim(F32)
@@ -55,6 +56,7 @@ pub view Help() {
       <h2 tabindex="-1" autofocus>"Snow Fence Winter"</h2>
       <p>
         "Make the blowing snow drop in the fields. The road closes if any of it passes the red line."
+        " A winter lasts {winter.minutes_long} minutes."
       </p>
       <p>
         <b>"Tap"</b>

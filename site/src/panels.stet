@@ -1,20 +1,33 @@
 // The panels that report on the road, the weather and the flakes.
 import ./draw/cut { tint }
-import ./readout { Layer, Readout, centimeters }
+import ./readout { Layer, Readout, centimeters, clock_time }
 import ./rules/road
 
 pub view RoadReport(readout: Readout) {
   <section class="panel report">
-    <h2 role="status" class.closed={readout.is_road_closed}>
-      if readout.is_road_closed { "Road closed" } else { "Road open" }
-    </h2>
+    <header>
+      <h2 role="status" class.closed={readout.is_road_closed}>
+        if readout.is_road_closed { "Road closed" } else { "Road open" }
+      </h2>
+      if not readout.is_over {
+        <p role="timer">"{clock_time(readout.seconds_left)} left"</p>
+      }
+    </header>
     <progress aria-label="Snow on the road" max={road.limit} value={readout.road_depth}></progress>
     <p class="depth">
       "Deepest {centimeters(readout.road_depth)}, limit {centimeters(road.limit)}"
     </p>
     <p class="aside score">"Open for {readout.percent_open}% of the winter."</p>
-    <p class="weather">{readout.weather}</p>
-    <p class="aside">{readout.forecast}</p>
+    if not readout.is_over {
+      <p class="weather">{readout.weather}</p>
+      <p class="aside">{readout.forecast}</p>
+    }
+    // A screen reader only announces a change to a status that was already on the page.
+    <p class="ending" role="status">
+      if readout.is_over {
+        "The winter is over. The road was open for {readout.percent_open}% of it."
+      }
+    </p>
   </section>
 }
 

@@ -9,6 +9,8 @@ pub data Layer { key storm: Int, flakes: Int, grade: Grade }
 
 // Depths are in flakes. `layers` has the stripes at a cut's probe, from the ground up.
 pub data Readout {
+  is_over: Bool,
+  seconds_left: Int,
   is_road_closed: Bool,
   road_depth: Int,
   percent_open: Int,
@@ -24,6 +26,7 @@ pub data Readout {
 
 pub fn Readout.of(winter: Winter, probe: Place?) -> Readout {
   spec pack = winter.snow.pack
+  claim result.is_over == (winter.seconds >= 600)
   claim result.blown_in == result.airborne + result.lying + result.counted_out
   claim result.airborne == winter.snow.airborne.size
     and result.counted_out == winter.snow.counted_out
@@ -39,6 +42,8 @@ pub fn Readout.of(winter: Winter, probe: Place?) -> Readout {
 
   snow = winter.snow
   Readout {
+    is_over: winter.is_over(),
+    seconds_left: winter.seconds_left(),
     is_road_closed: winter.is_road_closed(),
     road_depth: road.deepest(snow.pack),
     percent_open: winter.percent_open(),
@@ -93,3 +98,7 @@ pub fn centimeters(flakes: Int) -> Text {
 }
 
 expect centimeters(100) == "50.0 cm" and centimeters(101) == "50.5 cm"
+
+pub fn clock_time(seconds: Int) -> Text { "{seconds / 60}:{(seconds % 60).zero_pad(2)}" }
+
+expect [600, 582, 60, 9].map(clock_time) == ["10:00", "9:42", "1:00", "0:09"]

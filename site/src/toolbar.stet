@@ -7,7 +7,7 @@ import ./readout { Readout }
 
 pub view Toolbar(readout: Readout) {
   <footer class="toolbar panel">
-    if not controls.has_played {
+    if not controls.has_played and not readout.is_over {
       <p class="hint">
         "Keep the road open. Tap a field to set a fence, and drag to raise a gale."
       </p>

@@ -89,6 +89,9 @@ pub fn Winter.step(edit self, seconds: F32) {
 
 pub fn Winter.is_over(self) -> Bool { @seconds >= minutes_long * 60 }
 
+// It's rounded up, so that 0 means that the winter is over.
+pub fn Winter.seconds_left(self) -> Int { (minutes_long * 60 - @seconds).ceil().to_int_clamped() }
+
 pub fn Winter.push_wind(edit self, speed: F32) {
   if not @is_over() { @weather.push(speed) }
 }

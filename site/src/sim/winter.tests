@@ -138,10 +138,10 @@ test "left alone, a winter runs for ten minutes, and then stops where it is" {
   set_time_limit(20m)
   var winter = Winter(1)
   pass(edit winter, 599)
-  expect counts(winter).3 < 372_665
+  expect counts(winter).3 < 372_665 and winter.seconds_left() == 1 and not winter.is_over()
   pass(edit winter, 1)
   expect counts(winter) == (2_736, 163_484, 206_445, 372_665) and winter.percent_open() == 63
-  expect winter.snow.pack.storm == 21 and not winter.weather.is_stormy
+  expect winter.snow.pack.storm == 21 and not winter.weather.is_stormy and winter.is_over()
 
   pass(edit winter, 60)
   expect counts(winter) == (2_736, 163_484, 206_445, 372_665) and winter.percent_open() == 63
@@ -159,4 +159,9 @@ test "a finished winter takes no fence and no wind, and gives up no fence" {
 
   winter.push_wind(-20)
   expect winter == ending_in(0)
+}
+
+test "the time that's left is rounded up to a second" {
+  expect [600, 599.99, 581.5, 1, 0.01, 0].map(left => ending_in(left).seconds_left())
+    == [600, 600, 582, 1, 1, 0]
 }
