@@ -42,3 +42,64 @@ test "each storm comes as it was forecast, and most come from the west" {
 
   expect 60 < from_west < 95
 }
+
+// A drag that comes at a whole second, and adds `speed` to the wind.
+data Drag { second: Int, speed: F32 }
+
+// The weather at each step of a winter, with the number of the latest storm.
+data Sample { weather: Weather, storm: Int }
+
+fn record(seed: u32, drags: [Drag], seconds: Int) -> List<Sample> {
+  var weather = Weather(seed), storm = 5, samples = List<Sample>()
+  for step in 0..=seconds * 60 {
+    samples.push(Sample { weather, storm })
+    for drag in drags {
+      if drag.second * 60 == step { weather.push(drag.speed) }
+    }
+
+    storm += Int(weather.step(1.0 / 60.0))
+  }
+
+  samples
+}
+
+// The storm's number, or none in a lull, and the wind to the nearest meter a second.
+fn report_at(samples: [Sample], second: Int) -> (Int?, Int) {
+  sample = samples[second * 60]
+  storm = if sample.weather.is_stormy { some(sample.storm) } else { none }
+  (storm, sample.weather.speed.round().to_int_clamped())
+}
+
+fn start_of(samples: [Sample], storm: Int) -> F64 {
+  F64(samples.find_where(sample => sample.storm == storm) else panic("it never came")) / 60
+}
+
+test "nudges don't keep the storms away" {
+  gap = each(20, 7)
+  nudges = List.filled_by(15, k => Drag { second: 24 + k * gap, speed: 0.07 })
+  (nudged, alone) = (record(1, nudges, 110), record(1, [], 110))
+  for (storm, second, way) in [(6, 35, 1), (7, 71, 1), (8, 106, -1)] {
+    expect report_at(nudged, second + 2).0 == storm and report_at(nudged, second + 2).1 * way > 0
+    expect (start_of(nudged, storm) - F64(second)).abs() < 1
+    expect (start_of(nudged, storm) - start_of(alone, storm)).abs() < 1
+  }
+}
+
+test "feeding a young storm doesn't shorten it" {
+  samples = record(1, [Drag { second: 1, speed: 3 }], 40)
+  expect report_at(samples, 8) == (5, 16) and report_at(samples, 15) == (5, 13)
+  expect report_at(samples, 18).0 == 5 and report_at(samples, 19).0 is none
+  expect 34 < start_of(samples, 6) < 36
+}
+
+test "a gale that's raised in a lull is a storm of its own, and the next one comes on time" {
+  samples = record(1, List.filled(5, Drag { second: 20, speed: -7 }), 44)
+  expect report_at(samples, 27) == (6, -28) and report_at(samples, 32).0 is none
+  expect 34 < start_of(samples, 7) < 36 and report_at(samples, 44) == (7, 16)
+}
+
+test "a gale that runs into the weather's next storm is the same storm" {
+  samples = record(1, [Drag { second: 30, speed: 7 }], 75)
+  expect 30 < start_of(samples, 6) < 32 and samples[37 * 60].weather.speed > 20
+  expect report_at(samples, 46) == (6, 16) and 70 < start_of(samples, 7) < 72
+}
