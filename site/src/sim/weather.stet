@@ -52,6 +52,10 @@ fn Weather.turn(edit self) {
 
 // Adds to the wind, or calms it if the push is against it.
 pub fn Weather.push(edit self, speed: F32) {
+  // The weather's own timetable stays as it was.
+  claim identical(@goal, old @goal) and identical(@seconds_left, old @seconds_left)
+  claim identical(@forecast, old @forecast) and identical(@dice, old @dice)
+
   @goal = clamp(@goal + speed, -strongest_gale, strongest_gale)
   @seconds_left = 8
 }

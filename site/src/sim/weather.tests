@@ -103,3 +103,31 @@ test "a gale that runs into the weather's next storm is the same storm" {
   expect 30 < start_of(samples, 6) < 32 and samples[37 * 60].weather.speed > 20
   expect report_at(samples, 46) == (6, 16) and 70 < start_of(samples, 7) < 72
 }
+
+// Each waits up to 15 seconds after the one before, and is anything from a nudge to a gale.
+type Gestures = List<(u8, i8)> where it.size <= 12
+
+fn drags_of(gestures: Gestures) -> List<Drag> {
+  var second = 0, drags = List<Drag>()
+  for (gap, size) in gestures {
+    second += Int(gap % 16)
+    drags.push(Drag { second, speed: F32(size) * F32(size).abs() / 256 })
+  }
+
+  drags
+}
+
+test "no drags change the forecast, or the wind once they've died away" (
+  seed: u32,
+  gestures: Gestures,
+) {
+  drags = drags_of(gestures)
+  calm_from = (drags.last()?.second else 0) + 20
+  (dragged, alone) = (record(seed, drags, calm_from + 60), record(seed, [], calm_from + 60))
+  for step, sample in dragged {
+    expect sample.weather.forecast == alone[step].weather.forecast
+    if step >= calm_from * 60 {
+      expect (sample.weather.speed - alone[step].weather.speed).abs() < 0.01
+    }
+  }
+}
