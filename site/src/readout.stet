@@ -48,7 +48,7 @@ pub fn Readout.of(winter: Winter, probe: Place?) -> Readout {
     road_depth: road.deepest(snow.pack),
     percent_open: winter.percent_open(),
     weather: describe(winter.weather, snow.pack.storm),
-    forecast: "The next storm is due from the {source(winter.weather.forecast)}.",
+    forecast: "The next storm is due from the {source(winter.weather.timetable.forecast)}.",
     fences_left: winter.fences_left(),
     blown_in: snow.blown_in,
     airborne: snow.airborne.size,

@@ -51,6 +51,12 @@ pub fn World.obey(edit self, order: Order) {
     identical(@winter, old @winter) and identical(@streaks, old @streaks)
   }
 
+  // Nor does it move the weather's own storms, or the clock.
+  claim if order is not :new_winter(_) {
+    identical(@winter.weather.timetable, old @winter.weather.timetable)
+      and identical(@winter.seconds, old @winter.seconds)
+  }
+
   match order {
     :new_winter(seed) => (@winter, @cut) = (Winter(seed), none)
     :cut(place) => @cut = Cut { probe: place_at(@x_at(place)) }

@@ -18,7 +18,8 @@ test "a gale that's raised in a lull is a new storm, and blows itself out" {
   _ = pass(edit weather, 22)
   weather.push(-500)
   expect pass(edit weather, 6) == 1 and -28 <= weather.speed < -27
-  expect pass(edit weather, 8) == 0 and not weather.is_stormy
+  expect pass(edit weather, 6) == 0 and not weather.is_stormy
+  expect pass(edit weather, 2) == 1 and weather.speed > 7  // This is the weather's own.
 }
 
 test "feeding a storm doesn't make it a new one, but turning it round does" {
@@ -34,7 +35,7 @@ test "each storm comes as it was forecast, and most come from the west" {
   var weather = Weather(u32(each(1, 2000))), from_west = 0
   _ = pass(edit weather, 20)
   for _ in 0..100 {
-    forecast = weather.forecast
+    forecast = weather.timetable.forecast
     while not weather.step(1.0 / 60.0) {}
     expect pass(edit weather, 10) == 0 and (weather.speed - forecast).abs() < 0.1
     from_west += Int(weather.speed > 0)
@@ -125,9 +126,49 @@ test "no drags change the forecast, or the wind once they've died away" (
   calm_from = (drags.last()?.second else 0) + 20
   (dragged, alone) = (record(seed, drags, calm_from + 60), record(seed, [], calm_from + 60))
   for step, sample in dragged {
-    expect sample.weather.forecast == alone[step].weather.forecast
+    expect sample.weather.timetable.forecast == alone[step].weather.timetable.forecast
     if step >= calm_from * 60 {
       expect (sample.weather.speed - alone[step].weather.speed).abs() < 0.01
     }
   }
+}
+
+// Twelve of these drags can't take the strongest storm to the limit.
+test "drags add up on top of the weather, until eight seconds after the last" (
+  seed: u32,
+  gestures: Gestures,
+) {
+  drags = drags_of(gestures).map(drag => Drag { ..drag, speed: drag.speed / 100 })
+  seconds = (drags.last()?.second else 0) + 15
+  (dragged, alone) = (record(seed, drags, seconds), record(seed, [], seconds))
+  var sum: F32 = 0, felt: F32 = 0, last_drag = 0
+  for step, sample in dragged {
+    expect (sample.weather.speed - alone[step].weather.speed - felt).abs() < 0.001
+    for drag in drags {
+      if drag.second * 60 == step { (sum, last_drag) = (sum + drag.speed, step) }
+    }
+
+    if step + 1 - last_drag >= 8 * 60 { sum = 0 }
+    felt += (sum - felt) * 0.9 / 60
+  }
+}
+
+test "no drags take the wind past 28 m/s" (seed: u32, gestures: Gestures) {
+  expect record(seed, drags_of(gestures), 200).all(sample => sample.weather.speed.abs() <= 28)
+}
+
+test "dragging past the limit stores nothing up, even when a storm takes the wind there" {
+  way = each(1, -1)
+  gale = [Drag { second: 1, speed: F32(way * 500) }, Drag { second: 2, speed: F32(way * -7) }]
+  expect report_at(record(1, gale, 9), 9).1 == way * 21
+
+  // The next storm adds 13 m/s to this gale, at about 34 seconds.
+  overtaken = [Drag { second: 30, speed: 25 }, Drag { second: 36, speed: -7 }]
+  expect report_at(record(1, overtaken, 43), 43) == (6, 21)
+}
+
+test "a gale that's kept up through a storm is as strong after it as before" {
+  nudges = List.filled_by(5, k => Drag { second: 36 + k * 5, speed: 0.07 })
+  samples = record(1, [Drag { second: 30, speed: 25 }] + nudges, 63)
+  expect report_at(samples, 45) == (6, 28) and report_at(samples, 63) == (6, 28)
 }

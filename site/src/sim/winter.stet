@@ -57,11 +57,12 @@ pub fn Winter.new(seed: u32) -> Winter {
 }
 
 pub fn Winter.step(edit self, seconds: F32) {
-  // A winter's clock runs for ten minutes, and then everything in it stops.
+  // A winter's clock and its timetable run together for ten minutes, and then everything stops.
   claim if old @seconds >= 600 {
     identical(self, old self)
   } else {
     identical(@seconds, old @seconds + F64(seconds))
+      and identical(@weather.timetable, (old @weather.timetable).after(seconds))
   }
 
   // A new stripe is begun, and the old snow hardens, exactly when a lull turns into a storm.
