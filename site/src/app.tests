@@ -4,9 +4,11 @@ import ./sim/winter { Winter }
 
 with test_tabs
 
-fn open_window(width: Int, height: Int) -> BrowserTab {
+// A touch screen gets larger buttons.
+fn open_window(width: Int, height: Int, has_touch: Bool = false) -> BrowserTab {
   tab = open_blank_tab()
   tab.add_gpu()
+  if has_touch { tab.add_touch_screen() }
   tab.resize(width, height)
   tab.visit("/")
   tab.set_gpu_drawing(false)
@@ -267,6 +269,34 @@ fn drifts(width: Int, height: Int, meters: F64) -> BoundingBox {
 test "on a phone that's held sideways, a cut's list doesn't hide the autumn's drift" {
   set_time_limit(10m)
   expect not open_cut(667, 320).bounding_box(css(".stripes")).overlaps(drifts(667, 320, 2))
+}
+
+test "on a small phone that's held sideways, a cut and the road show, and every control works" {
+  set_time_limit(20m)
+  width = each(568, 667)
+  tab = open_window(width, 320, has_touch: true)
+  wait(50ms)
+  tab.click("Cut")
+  tab.point_at(css("canvas"), F64(width) * 6 / 48, 205)
+  tab.pointer_down()
+  tab.pointer_up()
+  wait(50ms)
+  expect tab.texts(css(".stripes li")).last()?.starts_with("Storm 1: ") == true
+  expect not tab.bounding_boxes(css(".panel")).any(panel => panel.overlaps(drifts(width, 320, 3)))
+
+  for label in ["Fill in", "Fence", "Pause", "Hurry", "Help", "Back to the snow", "New winter"] {
+    tab.click(label)
+  }
+
+  tab.click("Start")
+  for label in ["Fence height", "Gap width"] {
+    slider = tab.bounding_box(label)
+    tab.point_at(label, slider.width - 2, slider.height / 2)
+    tab.pointer_down()
+    tab.pointer_up()
+  }
+
+  expect tab.texts(css("output")) == ["4.0 m", "60 cm"]
 }
 
 test "in windows of many sizes, a cut's list is clear of the drifts and the other panels" {
