@@ -315,6 +315,39 @@ test "in windows of many sizes, a cut's list is clear of the drifts and the othe
   }
 }
 
+fn contains(outer: BoundingBox, inner: BoundingBox) -> Bool {
+  outer.x <= inner.x
+    and inner.x + inner.width <= outer.x + outer.width
+    and outer.y <= inner.y
+    and inner.y + inner.height <= outer.y + outer.height
+}
+
+test "in any sideways window, the toolbar and its hint are below the ground's line, and in reach" {
+  set_time_limit(40m)
+  tab = open_window(960, 600, has_touch: each(false, true))
+  wait(50ms)
+  for width in [568, 600, 667, 768, 769, 844, 1249, 1600] {
+    for height in [320, 360, 480, 481, 567, 640, 641, 900] {
+      if width <= height { continue }
+      tab.resize(width, height)
+      ground = F64(height) * 0.7 + 4
+      below = BoundingBox { x: 0, y: ground, width: F64(width), height: F64(height) - ground }
+      parts = tab.bounding_boxes(css(".toolbar, .hint"))
+      expect (width, height, parts.count(part => contains(below, part))) == (width, height, 2)
+
+      // No control is squeezed too small for a finger, or lies over another.
+      controls = tab.bounding_boxes(css(".toolbar button, .toolbar label, .supply"))
+      usable = controls.count(
+        control => contains(parts[0], control)
+          and control.width >= 32
+          and controls.count(other => other.overlaps(control)) == 1
+      )
+      expect (width, height, usable) == (width, height, 9)
+      expect tab.bounding_boxes(css("input")).all(slider => slider.width >= 70)
+    }
+  }
+}
+
 // Which of the first six storms' tints a color is most like, however brightly it's lit.
 fn nearest_tint(color: TestColor) -> Int {
   tints = [
