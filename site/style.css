@@ -89,7 +89,22 @@ main { --report-width: 16.5rem; --ledger-width: 12rem; }
   .toolbar label { width: 6rem; font-size: inherit; }
 }
 
-/* In a window that's on its side, that would hide the drifts, so they go beside the report. */
+/* A low window has room for just one row of controls and the hint, below the ground's line. */
+@media (34rem < width) and (max-height: 30rem), (34rem < width <= 48rem) and (max-height: 40rem) {
+  .toolbar {
+    inset: auto 0.25rem 0.25rem;
+    max-width: calc(100% - 0.5rem);
+    padding: 0.2rem 0.4rem;
+    flex-wrap: nowrap;
+    gap: 0.5rem;
+  }
+  .toolbar label { min-width: 0; }
+  .toolbar label span { justify-content: start; gap: 0.5em; }
+  .toolbar .segmented, .buttons { flex: none; }
+  .hint { bottom: calc(100% + 0.25rem); }
+}
+
+/* In a window that's on its side, the stripes would hide the drifts, so they go beside the report. */
 @media (48rem < width <= 78rem), (34rem < width <= 48rem) and (max-height: 40rem) {
   .stripes {
     top: 0.75rem;
