@@ -25,6 +25,10 @@ claim never uses Snow.settle except [flight.advance, autumn.snow]
 claim never uses Snow.begin_storm except [Winter.step, autumn.snow]
 claim never uses Snow.plough except [traffic.Traffic.step]
 
+// No input can take a step of its own, which would move the clock and the weather's timetable.
+claim never uses Winter.step except [World.step]
+claim never uses World.step except [play]
+
 const step_seconds = 1.0 / 60.0
 
 var screen: HTMLCanvasElement? = none

@@ -94,6 +94,9 @@ pub fn Winter.is_over(self) -> Bool { @seconds >= minutes_long * 60 }
 pub fn Winter.seconds_left(self) -> Int { (minutes_long * 60 - @seconds).ceil().to_int_clamped() }
 
 pub fn Winter.push_wind(edit self, speed: F32) {
+  claim if old @seconds >= 600 { identical(self, old self) }
+  claim identical(@weather.timetable, old @weather.timetable)
+
   if not @is_over() { @weather.push(speed) }
 }
 
