@@ -78,3 +78,61 @@ test "a finished winter shows no plan and no new streak, and can still be cut an
   world.obey(:toggle_fence(20.0 / 24, design))
   expect world.winter.fences.size == 3
 }
+
+fn play_until(edit world: World, second: Int) {
+  while world.winter.seconds < F64(second) { world.step(1.0 / 60.0) }
+}
+
+// A tap at x meters, with a fence of 4 m and 24 cm chosen.
+fn tap(x: F32) -> Order { :toggle_fence(x / 48, Design { height: 400, gap: 24 }) }
+
+// What the keys Q and E ask for.
+const blow_west = Order.blow(vec2(0.5, 0.5), -0.1)
+const blow_east = Order.blow(vec2(0.5, 0.5), 0.1)
+
+// The figures that these tests expect were measured before there were slats or medals.
+fn flakes(world: World) -> (Int, Int, Int) {
+  (world.readout().airborne, world.readout().lying, world.readout().counted_out)
+}
+
+test "a whole winter with one more fence in the west" {
+  set_time_limit(20m)
+  var world = World(1)
+  world.obey(tap(4))
+  play_until(edit world, 600)
+  expect flakes(world) == (509, 234_392, 137_447) and world.readout().percent_open == 82
+}
+
+test "a whole winter with a fence moved west, and a later one in the east" {
+  set_time_limit(20m)
+  var world = World(1)
+  for x in [13, 4] { world.obey(tap(F32(x))) }
+  play_until(edit world, 95)
+  world.obey(tap(44))
+  play_until(edit world, 600)
+  expect flakes(world) == (538, 263_545, 108_456) and world.readout().percent_open == 94
+}
+
+test "a whole winter in which two storms are calmed" {
+  set_time_limit(20m)
+  var world = World(1)
+  for second in [1, 40] {
+    play_until(edit world, second)
+    world.obey(blow_west)
+  }
+
+  play_until(edit world, 600)
+  expect flakes(world) == (2_842, 164_441, 194_786) and world.readout().percent_open == 64
+}
+
+test "a whole winter in which two storms are fed, and a gale is raised in a lull" {
+  set_time_limit(20m)
+  var world = World(1)
+  for (second, order) in [(1, blow_east), (20, blow_west), (40, blow_east)] {
+    play_until(edit world, second)
+    world.obey(order)
+  }
+
+  play_until(edit world, 600)
+  expect flakes(world) == (2_760, 162_387, 214_236) and world.readout().percent_open == 62
+}
