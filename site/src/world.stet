@@ -9,12 +9,14 @@ import ./draw/light { Light }
 import ./draw/scene
 import ./readout { Readout }
 import ./rules/flake { place_at }
-import ./sim/fence { Fence }
+import ./sim/fence { Fence, slats_within }
 import ./sim/wind { heading }
 import ./sim/winter { Winter }
 
 // A fence's height and the width of its gaps, in centimeters.
 pub data Design { height: Int, gap: Int }
+
+pub fn Design.slats(self) -> Size { slats_within(@height * 10, @gap * 10) }
 
 // What the player can ask for. Places and distances are shares of the window's size.
 pub type Order =

@@ -13,6 +13,16 @@ test "a cut lists the column that was tapped, however the view is zoomed" {
   expect world.readout().layers is none
 }
 
+test "a design's price is its height over 24 cm and its gap, rounded up" {
+  designs = [(250, 24), (400, 0), (400, 12), (400, 24), (300, 36), (100, 60)]
+  expect designs.map(((height, gap)) => Design { height, gap }.slats()) == [6, 17, 12, 9, 5, 2]
+}
+
+test "every design's price is what its fence is built from" {
+  design = Design { height: 100 + 50 * each(0..7), gap: 12 * each(0..6) }
+  expect World(1).fence_at(0.4, design).slats() == design.slats()
+}
+
 // Places run a little past both sides of the window.
 type Move = fence(place: u8, height: u8, gap: u8) | cut(place: u8) | drag(i8) | zoom(u8) | wait
 type Moves = List<Move> where it.size <= 12
