@@ -77,7 +77,12 @@ task play {
 
 fn pass_input(edit world: World) {
   for order in controls.take_orders() {
-    world.obey(order) catch refusal { toasts.show(refusal.reason) }
+    salvage = world.obey(order) catch refusal {
+      toasts.show(refusal.reason())
+      continue
+    }
+
+    if salvage is some(slats) { toasts.show(slats.words()) }
   }
 
   world.hover(controls.aim, if controls.tool == :fence { controls.design } else { none })

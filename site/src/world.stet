@@ -11,7 +11,7 @@ import ./readout { Readout }
 import ./rules/flake { place_at }
 import ./sim/fence { Fence, slats_within }
 import ./sim/wind { heading }
-import ./sim/winter { Winter }
+import ./sim/winter { Salvage, Winter }
 
 // A fence's height and the width of its gaps, in centimeters.
 pub data Design { height: Int, gap: Int }
@@ -47,7 +47,8 @@ pub fn World.new(seed: u32) -> World { World { winter: Winter(seed), camera: Cam
 // `aspect` is the window's width over its height.
 pub fn World.resize(edit self, aspect: F32) { @camera.resize(aspect) }
 
-pub fn World.obey(edit self, order: Order) {
+// If a fence is pulled up, this returns what became of its slats.
+pub fn World.obey(edit self, order: Order) -> ignorable Salvage? {
   // Nothing that the player asks for changes a winter that has had its ten minutes.
   claim if old @winter.seconds >= 600 and order is not :new_winter(_) {
     identical(@winter, old @winter) and identical(@streaks, old @streaks)
@@ -65,10 +66,13 @@ pub fn World.obey(edit self, order: Order) {
     :fill_cut => @cut = none
     :move_camera(anchor, scale, slide) => @camera.move(anchor, scale, slide)
     :blow(at, distance) => @blow(@camera.to_world(at), distance)
-    :toggle_fence(place, design) => if not @winter.pull_up_fence(@x_at(place)) {
+    :toggle_fence(place, design) => {
+      if @winter.pull_up_fence(@x_at(place)) is some(salvage) { return salvage }
       @winter.set_fence(@fence_at(place, design))
     }
   }
+
+  none
 }
 
 fn World.blow(edit self, at: Vec2, distance: F32) {
@@ -82,7 +86,7 @@ fn World.blow(edit self, at: Vec2, distance: F32) {
 pub fn World.hover(edit self, place: F32?, design: Design?) {
   (@aim, @plan) = (place.map(share => @x_at(share)), none)
   fence = @fence_at(place else return, design else return)
-  if @winter.refusal_at(fence.x) is none { @plan = fence }
+  if @winter.refusal_of(fence) is none { @plan = fence }
 }
 
 fn World.x_at(self, place: F32) -> F32 { @camera.to_world(vec2(place, 0)).x }

@@ -1,5 +1,5 @@
 import ./rules/flake { field_width }
-import ./sim/winter { Refusal, ending_in }
+import ./sim/winter { Refusal, ending_in, slats }
 
 test "a cut lists the column that was tapped, however the view is zoomed" {
   var world = World(1)
@@ -52,7 +52,7 @@ test "in any play, no order touches the snow, and airborne flakes are over the f
   for move in moves {
     snow = world.winter.snow
     if order_for(move) is some(order) {
-      world.obey(order) catch _ {}
+      _ = world.obey(order) catch _ { none }
     }
 
     expect world.winter.snow == snow
@@ -62,6 +62,14 @@ test "in any play, no order touches the snow, and airborne flakes are over the f
       flake => 0 <= flake.at.x <= field_width and 0 < flake.at.y < 40
     )
   }
+}
+
+test "no plan is shown for a fence that there are too few slats for" {
+  var world = World(1)
+  world.hover(20.0 / 48, Design { height: 400, gap: 12 })
+  expect world.plan is not none
+  world.hover(20.0 / 48, Design { height: 400, gap: 0 })
+  expect world.plan is none and world.aim is not none
 }
 
 test "a finished winter shows no plan and no new streak, and can still be cut and zoomed" {
@@ -117,9 +125,14 @@ test "a whole winter with a fence moved west, and a later one in the east" {
   set_time_limit(20m)
   var world = World(1)
   for x in [13, 4] { world.obey(tap(F32(x))) }
+  expect slats(world.winter) == (7, 14, 3, 0)
+  play_until(edit world, 60)
+  expect world.obey(tap(44)) fails Refusal.too_few_slats(9, 8)
   play_until(edit world, 95)
   world.obey(tap(44))
+  expect slats(world.winter) == (0, 23, 3, 2)
   play_until(edit world, 600)
+  expect slats(world.winter) == (10, 23, 3, 12)
   expect flakes(world) == (538, 263_545, 108_456) and world.readout().percent_open == 94
 }
 

@@ -15,6 +15,7 @@ pub const stop_line: F32 = 0.6
 
 const chute = vec2(32, 3)
 const flakes_a_second: F32 = 1800
+const trips_a_slat = 3
 
 // The plough goes round again if snow slides back as fast as it's thrown.
 const longest_shift: F32 = 12
@@ -24,11 +25,13 @@ pub type Plough = parked | coming(y: F32) | clearing(seconds_left: F32) | leavin
 // `trips` is how many trucks have got through.
 pub type Traffic {
   pub readonly truck: F32 = 3,
-  pub readonly trips: Int = 0,
+  pub readonly trips: Size = 0,
   plough: Plough = :parked,
 }
 
 pub fn Traffic.new() -> Traffic { Traffic {} }
+
+pub fn Traffic.slats_delivered(self) -> Size { @trips / trips_a_slat }
 
 pub fn Traffic.plough_position(self) -> F32? {
   match @plough {

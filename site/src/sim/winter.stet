@@ -14,6 +14,8 @@ import ./wind { Wind }
 // A winter ends well before its drifts are too deep for the plough.
 pub const minutes_long = 10
 
+const opening_slats = 12
+
 // No fence can be set while this many stand. Those that are buried don't count.
 const fence_supply = 5
 
@@ -23,13 +25,32 @@ const arms_reach: F32 = 0.9
 // Without this limit, fence upon fence would raise the drifts out of the picture.
 const deepest_footing: F32 = 4
 
-pub table Refusal | reason: Str {
-  winter_over     | "The winter is over."
-  off_the_field   | "That's too near the edge of the field."
-  on_the_road     | "The plough needs the road and its verges clear."
-  too_close       | "That's too near another fence."
-  too_deep        | "The snow is too deep there to anchor a fence."
-  none_left       | "You have no fences left. Tap one to pull it up, or let the snow bury one."
+pub type Refusal =
+  | winter_over
+  | off_the_field
+  | on_the_road
+  | too_close
+  | too_deep
+  | none_left
+  | too_few_slats(needed: Size, in_hand: Size)
+
+pub fn Refusal.reason(self) -> Text {
+  match self {
+    :winter_over => "The winter is over."
+    :off_the_field => "That's too near the edge of the field."
+    :on_the_road => "The plough needs the road and its verges clear."
+    :too_close => "That's too near another fence."
+    :too_deep => "The snow is too deep there to anchor a fence."
+    :none_left => "You have no fences left. Tap one to pull it up, or let the snow bury one."
+    :too_few_slats(needed, in_hand) => "That fence takes {needed} slats, and you have {in_hand}."
+  }
+}
+
+// What became of the slats of a fence that was pulled up.
+pub data Salvage { back: Size, lost: Size }
+
+pub fn Salvage.words(self) -> Text {
+  "{@back.with_noun("slat", "slats")} back, {@lost} lost in the snow."
 }
 
 // `gate_lowered` runs from 0 when the road's gate is up to 1 when it's down.
@@ -42,15 +63,22 @@ pub type Winter {
   pub readonly fox: Fox = Fox {},
   pub readonly seconds: F64 = 0,
   pub readonly gate_lowered: F32 = 0,
+  pub readonly slats_in_hand: Size = opening_slats,
+  pub readonly slats_lost: Size = 0,
   seconds_closed: F64 = 0,
   dice: Dice,
 }
   claim every fence in @fences { is_in_a_field(fence.x) }
+  // Every slat is accounted for. Each count is a Size, and so is never negative.
+  claim @slats_in_hand + @fences.sum(fence => fence.slats()) + @slats_lost
+    == 24 + @traffic.trips / 3
 
 // At least a meter from the edges, and clear of the road and its verges.
 spec fn is_in_a_field(x: F32) -> Bool { 1 <= x <= 26.8 or 35.2 <= x <= 47 }
 
 pub fn Winter.new(seed: u32) -> Winter {
+  claim result.slats_in_hand == 12 and result.slats_lost == 0 and result.traffic.trips == 0
+
   (snow, weather) = (autumn.snow(), Weather(seed))
   wind = Wind(weather.speed, 0, snow.pack, autumn.fences)
   Winter { snow, weather, wind, fences: autumn.fences, traffic: Traffic(), dice: Dice { seed } }
@@ -76,12 +104,17 @@ pub fn Winter.step(edit self, seconds: F32) {
     not (@traffic.truck < stop_line) and @traffic.trips == old @traffic.trips
   }
 
+  // Time loses no slat, even in a buried fence.
+  claim @slats_lost == old @slats_lost and @slats_in_hand >= old @slats_in_hand
+
   if @is_over() { return }
   @seconds += seconds
   if @weather.step(seconds) { @snow.begin_storm() }
   @wind = Wind(@weather.speed, F32(@seconds), @snow.pack, @fences)
   flight.step(edit @snow, edit @dice, @wind, @fences, seconds)
+  delivered = @traffic.slats_delivered()
   @traffic.step(edit @snow, edit @dice, @weather, seconds)
+  @slats_in_hand += @traffic.slats_delivered() - delivered
   @fox.step(edit @dice, @wind, @weather.is_stormy, seconds)
   is_closed = @is_road_closed()
   if is_closed { @seconds_closed += seconds }
@@ -107,7 +140,13 @@ pub fn Winter.percent_open(self) -> Int {
   (100 - 100 * @seconds_closed / max(@seconds, 0.001)).to_int_clamped(0, 100)
 }
 
-fn Winter.is_standing(self, fence: Fence) -> Bool { @wind.air_at(fence.x).surface < fence.top() }
+pub fn Winter.slats_in_fences(self) -> Size { @fences.sum(fence => fence.slats()) }
+
+fn Winter.slats_showing(self, fence: Fence) -> Size {
+  fence.slats_above(@wind.air_at(fence.x).surface)
+}
+
+fn Winter.is_standing(self, fence: Fence) -> Bool { @slats_showing(fence) > 0 }
 
 pub fn Winter.fences_left(self) -> Int {
   // A gale can uncover a fence that has already been replaced.
@@ -135,8 +174,8 @@ fn Winter.standing_fence_near(self, x: F32) -> Size? {
   nearest
 }
 
-// Why a fence can't be set at x, or none if it can.
-pub fn Winter.refusal_at(self, x: F32) -> Refusal? {
+// Why no fence at all can be set at x, or none if one can.
+fn Winter.refusal_at(self, x: F32) -> Refusal? {
   claim (result == :winter_over) == (@seconds >= 600)
 
   if @is_over() { return :winter_over }
@@ -151,18 +190,27 @@ pub fn Winter.refusal_at(self, x: F32) -> Refusal? {
   none
 }
 
+// Why this fence can't be set, or none if it can.
+pub fn Winter.refusal_of(self, fence: Fence) -> Refusal? {
+  if @refusal_at(fence.x) is some(refusal) { return refusal }
+  if fence.slats() > @slats_in_hand { return :too_few_slats(fence.slats(), @slats_in_hand) }
+  none
+}
+
 // A fence stands on top of whatever snow is there.
 pub fn Winter.plan_fence(self, x: F32, height: F32, gap: F32) -> Fence {
   Fence { x, foot: @wind.air_at(x).surface, height, gap }
 }
 
 pub fn Winter.set_fence(edit self, fence: Fence) {
-  claim succeeds == (old @refusal_at(fence.x) is none)
+  claim succeeds == (old @refusal_at(fence.x) is none and fence.slats() <= old @slats_in_hand)
   claim if fails { identical(self, old self) } else { identical(@fences, old @fences + [fence]) }
   claim if succeeds { @fences.count(each => @is_standing(each)) <= 5 }
+  claim if succeeds { @slats_in_hand == old @slats_in_hand - fence.slats() }
   claim identical(@snow, old @snow)
 
-  if @refusal_at(fence.x) is some(refusal) { fail refusal }
+  if @refusal_of(fence) is some(refusal) { fail refusal }
+  @slats_in_hand -= fence.slats()
   @fences.push(fence)
 }
 
@@ -170,29 +218,41 @@ spec fn Winter.can_reach(self, fence: Fence, x: F32) -> Bool {
   @is_standing(fence) and (fence.x - x).abs() < 0.9
 }
 
-// Returns false if no fence is standing near x.
-pub fn Winter.pull_up_fence(edit self, x: F32) -> Bool {
+// Returns none if no fence is standing near x.
+pub fn Winter.pull_up_fence(edit self, x: F32) -> Salvage? {
   spec was = old self
   claim fails == (was.seconds >= 600)
-  claim if fails { identical(self, was) } else { @fences.size == was.fences.size - Int(result) }
+  claim if fails or result is none { identical(self, was) }
   claim identical(@snow, was.snow)
   claim if succeeds {
-    result == any fence in was.fences { was.can_reach(fence, x) }
+    (result is not none) == any fence in was.fences { was.can_reach(fence, x) }
   }
 
   // The player never loses a fence when another stood nearer to the tap, and the rest all stay.
-  claim if succeeds and result {
+  claim if succeeds and result is some(salvage) {
     any k, pulled in was.fences {
       identical(@fences, was.fences[..k] + was.fences[k + 1..])
         and was.can_reach(pulled, x)
+        and salvage.back == pulled.slats_above(was.wind.air_at(pulled.x).surface)
+        and salvage.lost == pulled.slats() - salvage.back
         and not any other in was.fences {
           was.is_standing(other) and (other.x - x).abs() < (pulled.x - x).abs()
         }
     }
   }
 
+  // What the player is told is what happened, and no fence is pulled up for nothing.
+  claim if succeeds and result is some(salvage) {
+    @slats_in_hand == was.slats_in_hand + salvage.back
+      and @slats_lost == was.slats_lost + salvage.lost
+      and salvage.back > 0
+  }
+
   if @is_over() { fail Refusal.winter_over }
-  index = @standing_fence_near(x) else return false
-  _ = @fences.remove(index)
-  true
+  index = try @standing_fence_near(x)
+  back = @slats_showing(@fences[index])
+  lost = @fences.remove(index).slats() - back
+  @slats_in_hand += back
+  @slats_lost += lost
+  Salvage { back, lost }
 }

@@ -9,24 +9,24 @@ test "a fence is refused on the road, off the field, beside another, and when no
   var winter = Winter(1)
   expect winter.set_fence(winter.plan_fence(31, 2, 0.2)) fails Refusal.on_the_road
   expect winter.set_fence(winter.plan_fence(-3, 2, 0.2)) fails Refusal.off_the_field
-  for k in 0..winter.fences_left() { winter.set_fence(winter.plan_fence(F32(18 + k), 2, 0.2)) }
+  for k in 0..winter.fences_left() { winter.set_fence(winter.plan_fence(F32(18 + k), 2, 0.6)) }
   expect winter.set_fence(winter.plan_fence(17.5, 2, 0.2)) fails Refusal.too_close
   expect winter.set_fence(winter.plan_fence(40, 2, 0.2)) fails Refusal.none_left
-  expect not winter.pull_up_fence(40)
-  expect winter.pull_up_fence(17.8)
-  winter.set_fence(winter.plan_fence(40, 2, 0.2))
+  expect winter.pull_up_fence(40) is none
+  expect winter.pull_up_fence(17.8) is not none
+  winter.set_fence(winter.plan_fence(40, 2, 0.6))
   expect winter.fences.size == 6  // Five are standing, and one was buried in the autumn.
 }
 
 test "a low fence is buried by its own drift, which frees another" {
   set_time_limit(5m)
   var winter = Winter(1)
-  expect winter.pull_up_fence(13)
+  expect winter.pull_up_fence(13) is not none
   winter.set_fence(winter.plan_fence(9, 1, 0.12))
   expect winter.fences_left() == 4
   pass(edit winter, 55)
   expect winter.fences_left() == 5
-  expect not winter.pull_up_fence(20) and not winter.pull_up_fence(9)
+  expect winter.pull_up_fence(20) is none and winter.pull_up_fence(9) is none
 }
 
 test "each storm leaves one more stripe in a fence's drift" {
@@ -40,7 +40,7 @@ test "each storm leaves one more stripe in a fence's drift" {
 test "a full gale closes an unfenced road" {
   set_time_limit(5m)
   var winter = Winter(1)
-  expect winter.pull_up_fence(13)
+  expect winter.pull_up_fence(13) is not none
   for _ in 0..3 {
     winter.push_wind(50)
     pass(edit winter, 6)
@@ -74,14 +74,14 @@ test "a fence can be set on a drift that's just under four meters deep" {
 test "pulling up a fence leaves those that were set before and after it" {
   var winter = Winter(1)
   winter.set_fence(winter.plan_fence(20, 2, 0))
-  expect winter.pull_up_fence(13) and winter.fences.map(fence => fence.x) == [6, 20]
+  expect winter.pull_up_fence(13) is not none and winter.fences.map(fence => fence.x) == [6, 20]
 }
 
 test "of two fences that are within reach, the nearer is pulled up" {
   var winter = Winter(1)
-  for x in each([18, 19], [19, 18]) { winter.set_fence(winter.plan_fence(F32(x), 2, 0)) }
+  for x in each([18, 19], [19, 18]) { winter.set_fence(winter.plan_fence(F32(x), 1, 0)) }
   (tapped, left) = each((18.15, 19), (18.85, 18))
-  expect winter.pull_up_fence(F32(tapped))
+  expect winter.pull_up_fence(F32(tapped)) is not none
   expect winter.fences.map(fence => fence.x) == [6, 13, F32(left)]
 }
 
@@ -103,7 +103,7 @@ test "a fence can stand over a buried one, and is the one that's pulled up" {
   var winter = Winter(1)
   winter.set_fence(winter.plan_fence(6, 2, 0))
   expect winter.fences[2].foot == flake.meters_deep(winter.snow.pack.depth(60))
-  expect winter.pull_up_fence(6) and winter.fences == autumn.fences
+  expect winter.pull_up_fence(6) is not none and winter.fences == autumn.fences
 }
 
 test "the gate and the score follow the road" {
@@ -164,4 +164,74 @@ test "a finished winter takes no fence and no wind, and gives up no fence" {
 test "the time that's left is rounded up to a second" {
   expect [600, 599.99, 581.5, 1, 0.01, 0].map(left => ending_in(left).seconds_left())
     == [600, 600, 582, 1, 1, 0]
+}
+
+// In hand, in fences, lost and delivered.
+pub fn slats(winter: Winter) -> (Int, Int, Int, Int) {
+  (
+    winter.slats_in_hand,
+    winter.slats_in_fences(),
+    winter.slats_lost,
+    winter.traffic.slats_delivered(),
+  )
+}
+
+test "a fence takes its slats from the hand, and is refused if there are too few" {
+  var winter = Winter(1)
+  expect slats(winter) == (12, 12, 0, 0)
+  expect winter.set_fence(winter.plan_fence(20, 4, 0)) fails Refusal.too_few_slats(17, 12)
+  expect winter.set_fence(winter.plan_fence(20, 3, 0)) fails Refusal.too_few_slats(13, 12)
+  expect winter.set_fence(winter.plan_fence(31, 4, 0)) fails Refusal.on_the_road
+  expect winter == Winter(1)
+
+  winter.set_fence(winter.plan_fence(20, 4, 0.12))
+  expect slats(winter) == (0, 24, 0, 0)
+  expect winter.pull_up_fence(20) == Salvage { back: 12, lost: 0 } and winter == Winter(1)
+}
+
+test "the deeper a fence stands in its drift, the fewer of its slats come back" {
+  set_time_limit(5m)
+  (seconds, back, lost) = each((0, 4, 3), (30, 2, 5))
+  var winter = Winter(1)
+  pass(edit winter, seconds)
+  expect winter.pull_up_fence(13)?.words() == "{back} slats back, {lost} lost in the snow."
+  expect slats(winter) == (12 + back, 5, lost, 0)
+}
+
+test "every third truck delivers a slat" {
+  set_time_limit(5m)
+  var winter = Winter(1)
+  for (seconds, trucks, in_hand) in [(35, 2, 12), (10, 3, 13), (50, 6, 14)] {
+    pass(edit winter, seconds)
+    expect (winter.traffic.trips, winter.slats_in_hand) == (trucks, in_hand)
+  }
+}
+
+// Heaps up or digs out the column under x, and then lets the wind see it.
+fn level_snow(edit winter: Winter, x: F32, flakes: Int) {
+  var pack = copy winter.snow.pack
+  place = flake.place_at(x)
+  while pack.depth(place) < flakes { pack.add(place) }
+  while pack.depth(place) > flakes { pack.remove_top(place) }
+  winter.wind = Wind(winter.weather.speed, 0, pack, winter.fences)
+}
+
+test "a buried fence keeps its slats, and can be pulled up once it's uncovered" {
+  var winter = Winter(1)
+  level_snow(edit winter, 6, 300)  // This is level with its top.
+  expect winter.pull_up_fence(6) is none and slats(winter) == (12, 12, 0, 0)
+  level_snow(edit winter, 6, 299)
+  expect winter.pull_up_fence(6)?.words() == "1 slat back, 4 lost in the snow."
+  expect slats(winter) == (13, 7, 4, 0) and winter.fences.map(fence => fence.x) == [13]
+}
+
+test "a fence whose top is level with the snow is buried, whatever it was set on" {
+  set_time_limit(5m)
+  var winter = Winter(1)
+  for footing in 0..100 {
+    level_snow(edit winter, 20, footing)
+    fence = winter.plan_fence(20, 1, 0.6)
+    level_snow(edit winter, 20, footing + 200)
+    expect not winter.is_standing(fence)
+  }
 }
