@@ -28,14 +28,18 @@ dialog { background: #16244a; }
   flex-wrap: wrap;
   justify-content: center;
   align-items: center;
-  gap: 0.5rem 1.1rem;
+  gap: 0.5rem 0.75rem;
 }
-.toolbar label { width: 7.5rem; gap: 0; }
+.toolbar label { width: 7rem; gap: 0; }
 .toolbar label span { display: flex; justify-content: space-between; }
 .toolbar output { color: #ffd08a; }
 .toolbar .segmented { background: rgb(255 255 255 / 0.1); }
 .toolbar button { color: inherit; }
 .toolbar button[aria-pressed="true"] { background: #f2a03c; color: #101c3c; }
+
+/* It has room to spare, so that a slider doesn't move under the finger as the price changes. */
+.stock { flex: none; min-width: 9em; font-size: min(1em, 0.75rem); line-height: 1.2; white-space: nowrap; }
+.in-hand { color: #ffd08a; }
 .buttons { display: flex; gap: 0.15rem; }
 
 .hint {
@@ -52,10 +56,10 @@ dialog { background: #16244a; }
 }
 
 .panel p, .panel dd { margin: 0; }
-.aside, .ledger dt { color: #b4c3e4; }
+.aside, .counts dt { color: #b4c3e4; }
 
 main { --report-width: 16.5rem; --ledger-width: 12rem; }
-.report, .ledger { top: 0.75rem; background: rgb(16 28 60 / 0.62); pointer-events: none; }
+.report, .counts { top: 0.75rem; background: rgb(16 28 60 / 0.62); pointer-events: none; }
 
 .report { left: 0.75rem; width: var(--report-width); }
 .report header { display: flex; justify-content: space-between; align-items: baseline; }
@@ -66,9 +70,11 @@ main { --report-width: 16.5rem; --ledger-width: 12rem; }
 .report .weather, .report .ending:not(:empty) { margin-top: 0.4rem; }
 .report .ending { color: #ffd08a; }
 
-.ledger { right: 0.75rem; width: var(--ledger-width); display: block; }
-.ledger dt { font-size: inherit; }
-.ledger div { display: flex; justify-content: space-between; }
+.counts { right: 0.75rem; width: var(--ledger-width); }
+.counts dl { display: block; margin: 0; }
+.counts .slats { margin-top: 0.6em; }
+.counts dt { font-size: inherit; }
+.counts div { display: flex; justify-content: space-between; }
 .ledger div:last-child { margin-top: 0.2rem; padding-top: 0.2rem; border-top: 1px solid #b4c3e4; }
 
 .stripes { left: 0.75rem; top: calc(70% + 1rem); width: 16.5rem; }
@@ -86,6 +92,7 @@ main { --report-width: 16.5rem; --ledger-width: 12rem; }
 @media (max-width: 34rem), (max-height: 30rem), (max-width: 48rem) and (max-height: 40rem) {
   .panel { padding: 0.45rem 0.6rem; font-size: 0.7rem; }
   main { --report-width: min(13.5rem, 54vw); --ledger-width: min(9.5rem, 37vw); }
+  .counts { line-height: 1.2; }
   .toolbar label { width: 6rem; font-size: inherit; }
 }
 
@@ -102,6 +109,12 @@ main { --report-width: 16.5rem; --ledger-width: 12rem; }
   .toolbar label span { justify-content: start; gap: 0.5em; }
   .toolbar .segmented, .buttons { flex: none; }
   .hint { bottom: calc(100% + 0.25rem); }
+}
+
+/* On the smallest of those, the tools give up their icons to make room for the stock. */
+@media (34rem < width <= 40rem) and (max-height: 40rem) {
+  .toolbar { gap: 0.4rem; }
+  .toolbar .segmented svg { display: none; }
 }
 
 /* In a window that's on its side, the stripes would hide the drifts, so they go beside the report. */

@@ -152,6 +152,62 @@ test "a tap sets a fence of the chosen height and gaps, and another pulls it up"
   expect tab.is_visible("The plough needs the road and its verges clear.")
 }
 
+fn stock(tab: BrowserTab) -> List<Text> { tab.texts(css(".in-hand, .price")) }
+
+// Those delivered, in fences and lost.
+fn slats(tab: BrowserTab) -> List<Text> { tab.texts(css(".slats dd")) }
+
+fn choose_fence(tab: BrowserTab, height: Int, gap: Int) {
+  tab.type("Fence height", "{height}")
+  tab.type("Gap width", "{gap}")
+}
+
+// This draws nothing, and so is quicker than `tap`.
+fn tap_unseen(tab: BrowserTab, x: F64) {
+  point_at(tab, x)
+  tab.pointer_down()
+  tab.pointer_up()
+  wait(50ms)
+}
+
+test "the toolbar shows the slats in hand, and what the chosen fence takes" {
+  set_time_limit(10m)
+  tab = open_window(960, 600)
+  wait(50ms)
+  expect stock(tab) == ["12 slats in hand", "This fence takes 6"]
+  expect tab.texts(css(".slats dt")) == ["Slats delivered", "In fences", "Lost"]
+  expect slats(tab) == ["0", "12", "0"]
+  tab.click("Cut")
+  for (height, gap, price) in [
+    (400, 0, 17), (400, 12, 12), (400, 24, 9), (300, 36, 5), (100, 60, 2),
+  ] {
+    choose_fence(tab, height, gap)
+    expect stock(tab) == ["12 slats in hand", "This fence takes {price}"]
+  }
+}
+
+test "the page says when there are too few slats, and how many a fence gives back" {
+  set_time_limit(10m)
+  tab = open_window(960, 600)
+  wait(50ms)
+  tab.click("Pause")
+  choose_fence(tab, 400, 0)
+  tap_unseen(tab, 20)
+  expect tab.is_visible("That fence takes 17 slats, and you have 12.")
+  tap_unseen(tab, 31)
+  expect tab.is_visible("The plough needs the road and its verges clear.")
+  expect stock(tab)[0] == "12 slats in hand" and slats(tab) == ["0", "12", "0"]
+
+  choose_fence(tab, 400, 12)
+  tap_unseen(tab, 20)
+  expect stock(tab)[0] == "0 slats in hand" and slats(tab) == ["0", "24", "0"]
+  tap_unseen(tab, 20)
+  expect tab.is_visible("12 slats back, 0 lost in the snow.")
+  tap_unseen(tab, 13)
+  expect tab.is_visible("4 slats back, 3 lost in the snow.")
+  expect stock(tab)[0] == "16 slats in hand" and slats(tab) == ["0", "5", "3"]
+}
+
 test "a right click leaves a fence standing" {
   set_time_limit(10m)
   tab = open_window(960, 600)
@@ -308,7 +364,7 @@ test "in windows of many sizes, a cut's list is clear of the drifts and the othe
       if width * 2 > height * 5 or (width < 500 and height < 600) { continue }
       tab.resize(width, height)
       list = tab.bounding_box(css(".stripes"))
-      others = tab.bounding_boxes(css(".report, .ledger, .toolbar")) + [drifts(width, height, 6)]
+      others = tab.bounding_boxes(css(".report, .counts, .toolbar")) + [drifts(width, height, 6)]
       expect (width, height, others.count(other => other.overlaps(list))) == (width, height, 0)
       expect list.x + list.width <= F64(width) and list.y + list.height <= F64(height)
     }
@@ -336,7 +392,7 @@ test "in any sideways window, the toolbar and its hint are below the ground's li
       expect (width, height, parts.count(part => contains(below, part))) == (width, height, 2)
 
       // No control is squeezed too small for a finger, or lies over another.
-      controls = tab.bounding_boxes(css(".toolbar button, .toolbar label, .supply"))
+      controls = tab.bounding_boxes(css(".toolbar button, .toolbar label, .stock"))
       usable = controls.count(
         control => contains(parts[0], control)
           and control.width >= 32
@@ -344,6 +400,7 @@ test "in any sideways window, the toolbar and its hint are below the ground's li
       )
       expect (width, height, usable) == (width, height, 9)
       expect tab.bounding_boxes(css("input")).all(slider => slider.width >= 70)
+      expect not tab.overflows_horizontally(css(".stock"))
     }
   }
 }

@@ -1,4 +1,4 @@
-// The panels that report on the road, the weather and the flakes.
+// The panels that report on the road, the weather, the flakes and the slats.
 import ./draw/cut { tint }
 import ./readout { Layer, Readout, centimeters, clock_time }
 import ./rules/road
@@ -32,16 +32,23 @@ pub view RoadReport(readout: Readout) {
 }
 
 pub view Ledger(readout: Readout) {
-  <dl class="panel ledger">
-    <Count label="Flakes airborne" flakes={readout.airborne}/>
-    <Count label="Lying" flakes={readout.lying}/>
-    <Count label="Counted out" flakes={readout.counted_out}/>
-    <Count label="Blew in" flakes={readout.blown_in}/>
-  </dl>
+  <section class="panel counts">
+    <dl class="ledger">
+      <Count label="Flakes airborne" number={readout.airborne}/>
+      <Count label="Lying" number={readout.lying}/>
+      <Count label="Counted out" number={readout.counted_out}/>
+      <Count label="Blew in" number={readout.blown_in}/>
+    </dl>
+    <dl class="slats">
+      <Count label="Slats delivered" number={readout.slats.delivered}/>
+      <Count label="In fences" number={readout.slats.in_fences}/>
+      <Count label="Lost" number={readout.slats.lost}/>
+    </dl>
+  </section>
 }
 
-view Count(label: Str, flakes: Int) {
-  <div><dt>{label}</dt><dd>{flakes.with_commas()}</dd></div>
+view Count(label: Str, number: Int) {
+  <div><dt>{label}</dt><dd>{number.with_commas()}</dd></div>
 }
 
 pub view Stripes(layers: [Layer], on.close) {

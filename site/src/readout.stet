@@ -7,6 +7,8 @@ import ./sim/winter { Winter }
 
 pub data Layer { key storm: Int, flakes: Int, grade: Grade }
 
+pub data Slats { in_hand: Size, in_fences: Size, lost: Size, delivered: Size }
+
 // Depths are in flakes. `layers` has the stripes at a cut's probe, from the ground up.
 pub data Readout {
   is_over: Bool,
@@ -17,6 +19,7 @@ pub data Readout {
   weather: Text,
   forecast: Text,
   fences_left: Int,
+  slats: Slats,
   blown_in: Int,
   airborne: Int,
   lying: Int,
@@ -35,6 +38,11 @@ pub fn Readout.of(winter: Winter, probe: Place?) -> Readout {
   claim result.is_road_closed == (result.road_depth > road.limit)
   claim result.is_road_closed
     == any place in road.start..road.end { pack.depth(place) > road.limit }
+  claim result.slats.in_hand + result.slats.in_fences + result.slats.lost
+    == 24 + result.slats.delivered
+  claim result.slats.in_hand == winter.slats_in_hand
+    and result.slats.lost == winter.slats_lost
+    and result.slats.delivered == winter.traffic.trips / 3
   claim (result.layers is none) == (probe is none)
   claim if probe is some(place) and result.layers is some(layers) {
     lists_stripes(layers, pack, place)
@@ -50,6 +58,12 @@ pub fn Readout.of(winter: Winter, probe: Place?) -> Readout {
     weather: describe(winter.weather, snow.pack.storm),
     forecast: "The next storm is due from the {source(winter.weather.timetable.forecast)}.",
     fences_left: winter.fences_left(),
+    slats: Slats {
+      in_hand: winter.slats_in_hand,
+      in_fences: winter.slats_in_fences(),
+      lost: winter.slats_lost,
+      delivered: winter.traffic.slats_delivered(),
+    },
     blown_in: snow.blown_in,
     airborne: snow.airborne.size,
     lying: snow.pack.lying,

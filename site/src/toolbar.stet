@@ -40,7 +40,11 @@ pub view Toolbar(readout: Readout) {
         on.input={controls.set_gap(value)}
       />
     </label>
-    <p class="aside supply">"{readout.fences_left.with_noun("fence", "fences")} left"</p>
+    <div class="stock">
+      <p class="in-hand">"{readout.slats.in_hand.with_noun("slat", "slats")} in hand"</p>
+      <p class="price">"This fence takes {controls.design.slats()}"</p>
+      <p class="aside supply">"{readout.fences_left.with_noun("fence", "fences")} left"</p>
+    </div>
     <div class="buttons">
       <IconButton
         label="Pause"
