@@ -29,6 +29,7 @@ dialog { background: #16244a; }
   justify-content: center;
   align-items: center;
   gap: 0.5rem 0.75rem;
+  anchor-name: --toolbar;
 }
 .toolbar label { width: 7rem; gap: 0; }
 .toolbar label span { display: flex; justify-content: space-between; }
@@ -44,7 +45,7 @@ dialog { background: #16244a; }
 
 .hint {
   position: absolute;
-  bottom: calc(100% + 0.5rem);
+  bottom: calc(100% + var(--above-toolbar));
   padding: 0.35em 1em;
   border-radius: 1em;
   background: #fff6e4;
@@ -55,10 +56,23 @@ dialog { background: #16244a; }
   pointer-events: none;
 }
 
+/* The latest toast takes the hint's place, where it hides neither the road nor the stock of slats. */
+.toasts {
+  --toasts-inset: auto 0 3.5rem;
+  width: fit-content;
+  max-width: calc(100% - 1rem);
+  margin: 0 auto var(--above-toolbar);
+}
+@supports (anchor-name: --toolbar) {
+  .toasts { --toasts-inset: auto 0 anchor(--toolbar top, 1rem); }
+}
+.toast { margin: 0; padding-block: 0; min-height: 1.9rem; font-size: 0.85rem; }
+.toast ~ .toast { display: none; }
+
 .panel p, .panel dd { margin: 0; }
 .aside, .counts dt { color: #b4c3e4; }
 
-main { --report-width: 16.5rem; --ledger-width: 12rem; }
+main { --report-width: 16.5rem; --ledger-width: 12rem; --above-toolbar: 0.5rem; }
 .report, .counts { top: 0.75rem; background: rgb(16 28 60 / 0.62); pointer-events: none; }
 
 .report { left: 0.75rem; width: var(--report-width); }
@@ -93,6 +107,7 @@ main { --report-width: 16.5rem; --ledger-width: 12rem; }
   .panel { padding: 0.45rem 0.6rem; font-size: 0.7rem; }
   main { --report-width: min(13.5rem, 54vw); --ledger-width: min(9.5rem, 37vw); }
   .counts { line-height: 1.2; }
+  .toast { font-size: 0.77rem; }
   .toolbar label { width: 6rem; font-size: inherit; }
 }
 
@@ -108,7 +123,7 @@ main { --report-width: 16.5rem; --ledger-width: 12rem; }
   .toolbar label { min-width: 0; }
   .toolbar label span { justify-content: start; gap: 0.5em; }
   .toolbar .segmented, .buttons { flex: none; }
-  .hint { bottom: calc(100% + 0.25rem); }
+  main { --above-toolbar: 0.25rem; }
 }
 
 /* On the smallest of those, the tools give up their icons to make room for the stock. */

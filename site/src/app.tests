@@ -386,8 +386,7 @@ test "in any sideways window, the toolbar and its hint are below the ground's li
     for height in [320, 360, 480, 481, 567, 640, 641, 900] {
       if width <= height { continue }
       tab.resize(width, height)
-      ground = F64(height) * 0.7 + 4
-      below = BoundingBox { x: 0, y: ground, width: F64(width), height: F64(height) - ground }
+      below = below_ground(width, height)
       parts = tab.bounding_boxes(css(".toolbar, .hint"))
       expect (width, height, parts.count(part => contains(below, part))) == (width, height, 2)
 
@@ -402,6 +401,34 @@ test "in any sideways window, the toolbar and its hint are below the ground's li
       expect tab.bounding_boxes(css("input")).all(slider => slider.width >= 70)
       expect not tab.overflows_horizontally(css(".stock"))
     }
+  }
+}
+
+fn below_ground(width: Int, height: Int) -> BoundingBox {
+  ground = F64(height) * 0.7 + 4
+  BoundingBox { x: 0, y: ground, width: F64(width), height: F64(height) - ground }
+}
+
+// Whether no two of these overlap.
+fn are_apart(boxes: [BoundingBox]) -> Bool {
+  boxes.all(box => boxes.count(other => other.overlaps(box)) == 1)
+}
+
+test "however many toasts there are, the latest shows between the ground's line and the toolbar" {
+  set_time_limit(20m)
+  tab = open_window(960, 600, has_touch: each(false, true))
+  wait(50ms)
+  tab.click("Pause")
+  choose_fence(tab, 100, 60)
+  for x in [13.0, 18, 20, 22, 24, 26, 40, 31, 42] { tap_unseen(tab, x) }
+  wait(500ms)
+  expect tab.texts(css(".toast > :first-child"))
+    == ["You have no fences left. Tap one to pull it up, or let the snow bury one."]
+  for (width, height) in [(568, 320), (844, 390), (769, 481), (960, 600), (375, 667), (390, 800)] {
+    tab.resize(width, height)
+    parts = tab.bounding_boxes(css(".toolbar, .toast"))
+    clear = parts.count(part => contains(below_ground(width, height), part))
+    expect (width, height, clear, are_apart(parts)) == (width, height, 2, true)
   }
 }
 
