@@ -579,6 +579,26 @@ test "when a winter is over, the report says so, and only a cut or a new winter 
   expect tab.is_visible("3 fences left")
 }
 
+test "calming two storms makes a winter practice, until a new one is begun" {
+  set_time_limit(20m)
+  tab = open_window(960, 600)
+  tab.set_frame_rate(20)
+  wait(1s)
+  tab.press("q")
+  wait(39s)
+  tab.press("q")
+  wait(1s)
+  expect not tab.has_text(css(".report"), "Practice")
+  wait(2s)
+  expect tab.texts(css(".ending")) == ["Practice: you calmed the storms."]
+  expect tab.texts(role(:timer)) == ["9:17 left"]
+
+  tab.click("New winter")
+  tab.click("Start")
+  wait(100ms)
+  expect not tab.has_text(css(".report"), "Practice")
+}
+
 test "the keys set a fence and open the help" {
   set_time_limit(10m)
   tab = open_world()

@@ -26,6 +26,8 @@ pub view RoadReport(readout: Readout) {
     <p class="ending" role="status">
       if readout.is_over {
         "The winter is over. The road was open for {readout.percent_open}% of it."
+      } else if readout.is_practice {
+        "Practice: you calmed the storms."
       }
     </p>
   </section>

@@ -12,6 +12,7 @@ pub data Slats { in_hand: Size, in_fences: Size, lost: Size, delivered: Size }
 // Depths are in flakes. `layers` has the stripes at a cut's probe, from the ground up.
 pub data Readout {
   is_over: Bool,
+  is_practice: Bool,
   seconds_left: Int,
   is_road_closed: Bool,
   road_depth: Int,
@@ -30,6 +31,7 @@ pub data Readout {
 pub fn Readout.of(winter: Winter, probe: Place?) -> Readout {
   spec pack = winter.snow.pack
   claim result.is_over == (winter.seconds >= 600)
+  claim result.is_practice == (winter.weather.seconds_calmed > 10)
   claim result.blown_in == result.airborne + result.lying + result.counted_out
   claim result.airborne == winter.snow.airborne.size
     and result.counted_out == winter.snow.counted_out
@@ -51,6 +53,7 @@ pub fn Readout.of(winter: Winter, probe: Place?) -> Readout {
   snow = winter.snow
   Readout {
     is_over: winter.is_over(),
+    is_practice: winter.weather.is_practice(),
     seconds_left: winter.seconds_left(),
     is_road_closed: winter.is_road_closed(),
     road_depth: road.deepest(snow.pack),

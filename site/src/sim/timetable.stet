@@ -16,6 +16,8 @@ pub type Timetable {
 
 pub fn Timetable.new(seed: u32) -> Timetable { Timetable { dice: Dice { seed } } }
 
+pub fn Timetable.is_in_storm(self) -> Bool { @goal.abs() > breeze }
+
 pub fn Timetable.after(self, seconds: F32) -> Timetable {
   var later = Timetable { ..self, seconds_left: @seconds_left - seconds }
   if later.seconds_left <= 0 { later.turn() }
@@ -24,7 +26,7 @@ pub fn Timetable.after(self, seconds: F32) -> Timetable {
 
 // Most storms come from the west.
 fn Timetable.turn(edit self) {
-  if @goal.abs() > breeze {
+  if @is_in_storm() {
     (@goal, @seconds_left) = (breeze * heading(@goal), @dice.between(14, 18))
   } else {
     (@goal, @seconds_left) = (@forecast, @dice.between(16, 24))

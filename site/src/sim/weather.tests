@@ -172,3 +172,41 @@ test "a gale that's kept up through a storm is as strong after it as before" {
   samples = record(1, [Drag { second: 30, speed: 25 }] + nudges, 63)
   expect report_at(samples, 45) == (6, 28) and report_at(samples, 63) == (6, 28)
 }
+
+fn practice_from(samples: [Sample]) -> Int? {
+  step = try samples.find_where(sample => sample.weather.is_practice())
+  expect samples[step..].all(sample => sample.weather.is_practice())
+  (step + 30) / 60
+}
+
+fn presses(seconds: [Int], speed: F32) -> List<Drag> {
+  seconds.map(second => Drag { second, speed })
+}
+
+test "ten seconds of calming make a winter practice, even when they're in different storms" {
+  expect practice_from(record(1, presses([1], -7), 120)) is none
+  expect practice_from(record(1, presses([1, 40], -7), 120)) == 42
+}
+
+test "a drag only counts as calming if it's of more than 1 m/s" {
+  expect practice_from(record(1, presses([1, 40], -1), 120)) is none
+  expect practice_from(record(1, presses([1, 40], -1.01), 120)) == 42
+
+  // It's their sum that counts, which passes 1 m/s at the second of these.
+  expect practice_from(record(1, presses([1, 3, 9], -0.6), 120)) == 13
+}
+
+test "feeding storms and blowing in lulls never make a winter practice" {
+  drags = presses([1, 40], 7) + presses([17, 20, 25, 56, 60], -7)
+  expect practice_from(record(1, drags, 120)) is none
+}
+
+test "a storm from the east is calmed by a drag toward the east" {
+  expect practice_from(record(1, presses([107, 112], 7), 130)) == 117
+  expect practice_from(record(1, presses([107, 112], -7), 130)) is none
+}
+
+test "a lull's drag counts from when a storm comes against it, even if the wind stays light" {
+  samples = record(1, presses([33], -14) + presses([39], 0.1), 60)
+  expect practice_from(samples) == 44 and report_at(samples, 44).0 is none
+}
