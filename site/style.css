@@ -98,9 +98,9 @@ main { --report-width: 16.5rem; --ledger-width: 12rem; --above-toolbar: 0.5rem; 
 .stripes li { display: flex; align-items: center; gap: 0.5em; margin: 0; }
 .swatch { width: 1.2em; height: 0.7em; border-radius: 2px; }
 
-/* Where there's no room beside the toolbar, the stripes go under the road's report. */
+/* Where there's no room beside the toolbar, the stripes go under the road's report at its tallest. */
 @media (max-width: 78rem) {
-  .stripes { top: 10.5rem; }
+  .stripes { top: 12rem; }
 }
 
 @media (max-width: 34rem), (max-height: 30rem), (max-width: 48rem) and (max-height: 40rem) {
@@ -109,6 +109,10 @@ main { --report-width: 16.5rem; --ledger-width: 12rem; --above-toolbar: 0.5rem; 
   .counts { line-height: 1.2; }
   .toast { font-size: 0.77rem; }
   .toolbar label { width: 6rem; font-size: inherit; }
+}
+
+@media (max-width: 34rem) {
+  .stripes { top: 10.5rem; }
 }
 
 /* A low window has room for just one row of controls and the hint, below the ground's line. */

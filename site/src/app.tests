@@ -528,6 +528,15 @@ test "the report counts down the winter's own time, and the help says how long i
   expect tab.has_text(role(:dialog), "A winter lasts 10 minutes.")
 }
 
+// With a cut open, no panel covers another, or the drifts.
+fn expect_panels_apart(tab: BrowserTab) {
+  for (width, height) in [(568, 320), (390, 800), (600, 800), (960, 600)] {
+    tab.resize(width, height)
+    boxes = tab.bounding_boxes(css(".panel")) + [drifts(width, height, 4)]
+    expect (width, height, boxes.size, are_apart(boxes)) == (width, height, 5, true)
+  }
+}
+
 test "when a winter is over, the report says so, and only a cut or a new winter does anything" {
   set_time_limit(60m)
   tab = open_window(960, 600)
@@ -541,8 +550,11 @@ test "when a winter is over, the report says so, and only a cut or a new winter 
 
   wait(2s)
   report = tab.texts(css(".report p"))
-  expect report[1..]
-    == ["Open for 63% of the winter.", "The winter is over. The road was open for 63% of it."]
+  expect report[1..] == [
+    "The winter is over. The road was open for 63% of it. 31 trucks got through. No medal: bronze takes 70%."
+  ]
+  expect tab.count(role(:status), showing: "63%") == 1
+  expect stock(tab)[0] == "22 slats in hand" and slats(tab) == ["10", "12", "0"]
   expect tab.count(role(:timer)) == 0 and tab.count(css(".hint")) == 0
   (counts, supply) = (ledger(tab), tab.texts(css(".supply")))
   expect counts[..3].sum() == counts[3]
@@ -569,12 +581,15 @@ test "when a winter is over, the report says so, and only a cut or a new winter 
   expect tab.texts(css(".stripes li"))[8..10]
     == ["Storm 6: 54.0 cm of ice", "Storm 5: 80.0 cm of ice"]
   expect [1.7, 1.0].map(y => nearest_tint(look(tab, 15.25, y))) == [6, 5]
+  expect_panels_apart(tab)
 
   tab.click("Fence")
   tab.click("New winter")
   tab.click("Start")
   wait(50ms)
   expect tab.texts(role(:timer)) == ["10:00 left"] and not tab.has_text(css(".report"), "over")
+  expect stock(tab)[0] == "12 slats in hand" and slats(tab) == ["0", "12", "0"]
+  expect not tab.has_text(css(".report"), "medal")
   tap(tab, 20)
   expect tab.is_visible("3 fences left")
 }
@@ -592,6 +607,9 @@ test "calming two storms makes a winter practice, until a new one is begun" {
   wait(2s)
   expect tab.texts(css(".ending")) == ["Practice: you calmed the storms."]
   expect tab.texts(role(:timer)) == ["9:17 left"]
+  for key in ["p", "c", "s"] { tab.press(key) }
+  wait(100ms)
+  expect_panels_apart(tab)
 
   tab.click("New winter")
   tab.click("Start")

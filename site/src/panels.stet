@@ -17,19 +17,13 @@ pub view RoadReport(readout: Readout) {
     <p class="depth">
       "Deepest {centimeters(readout.road_depth)}, limit {centimeters(road.limit)}"
     </p>
-    <p class="aside score">"Open for {readout.percent_open}% of the winter."</p>
     if not readout.is_over {
+      <p class="aside score">"Open for {readout.percent_open}% of the winter."</p>
       <p class="weather">{readout.weather}</p>
       <p class="aside">{readout.forecast}</p>
     }
     // A screen reader only announces a change to a status that was already on the page.
-    <p class="ending" role="status">
-      if readout.is_over {
-        "The winter is over. The road was open for {readout.percent_open}% of it."
-      } else if readout.is_practice {
-        "Practice: you calmed the storms."
-      }
-    </p>
+    <p class="ending" role="status">{readout.announcement()}</p>
   </section>
 }
 

@@ -2,6 +2,7 @@
 import ./rules/flake { millimeters_deep }
 import ./rules/road
 import ./rules/snowpack { Grade, Place, Snowpack, grade_at_age }
+import ./rules/verdict { Verdict, is_earned }
 import ./sim/weather { Weather }
 import ./sim/winter { Winter }
 
@@ -17,6 +18,7 @@ pub data Readout {
   is_road_closed: Bool,
   road_depth: Int,
   percent_open: Int,
+  trucks: Int,
   weather: Text,
   forecast: Text,
   fences_left: Int,
@@ -32,6 +34,7 @@ pub fn Readout.of(winter: Winter, probe: Place?) -> Readout {
   spec pack = winter.snow.pack
   claim result.is_over == (winter.seconds >= 600)
   claim result.is_practice == (winter.weather.seconds_calmed > 10)
+  claim result.percent_open == winter.percent_open() and result.trucks == winter.traffic.trips
   claim result.blown_in == result.airborne + result.lying + result.counted_out
   claim result.airborne == winter.snow.airborne.size
     and result.counted_out == winter.snow.counted_out
@@ -58,6 +61,7 @@ pub fn Readout.of(winter: Winter, probe: Place?) -> Readout {
     is_road_closed: winter.is_road_closed(),
     road_depth: road.deepest(snow.pack),
     percent_open: winter.percent_open(),
+    trucks: winter.traffic.trips,
     weather: describe(winter.weather, snow.pack.storm),
     forecast: "The next storm is due from the {source(winter.weather.timetable.forecast)}.",
     fences_left: winter.fences_left(),
@@ -73,6 +77,22 @@ pub fn Readout.of(winter: Winter, probe: Place?) -> Readout {
     counted_out: snow.counted_out,
     layers: probe.map(place => layers_at(snow.pack, place)),
   }
+}
+
+// It goes by the percentage that's shown. Until the winter is over, only practice is certain.
+fn Readout.verdict(self) -> Verdict? {
+  claim (result is not none) == (@is_over or @is_practice)
+  claim if result is some(given) { is_earned(given, @percent_open, @is_practice) }
+
+  if @is_over or @is_practice { Verdict.of(@percent_open, @is_practice) } else { none }
+}
+
+// What the report announces, which is nothing until there's a verdict.
+pub fn Readout.announcement(self) -> Text {
+  words = @verdict()?.words() else return ""
+  if not @is_over { return words }
+  "The winter is over. The road was open for {@percent_open}% of it. "
+    + "{@trucks.with_noun("truck", "trucks")} got through. {words}"
 }
 
 // Every stripe at `place` is listed in order, with its own storm, thickness and hardness.

@@ -37,3 +37,12 @@ fn turns_east(seed: u32) -> Bool {
   for _ in 0..360 { _ = weather.step(0.1) }
   weather.timetable.forecast < 0
 }
+
+test "a medal waits for the winter's end, and a practice winter gets none even at 100%" {
+  playing = Readout { ..Readout.of(Winter(1), none), trucks: 1 }
+  opening = "The winter is over. The road was open for 100% of it. 1 truck got through."
+  expect playing.announcement() == ""
+  expect Readout { ..playing, is_over: true }.announcement() == "{opening} Gold medal."
+  expect Readout { ..playing, is_over: true, is_practice: true }.announcement()
+    == "{opening} Practice: you calmed the storms."
+}

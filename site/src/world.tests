@@ -113,12 +113,17 @@ fn flakes(world: World) -> (Int, Int, Int) {
   (world.readout().airborne, world.readout().lying, world.readout().counted_out)
 }
 
+fn closing_words(percent: Int, trucks: Int, verdict: Str) -> Text {
+  "The winter is over. The road was open for {percent}% of it. {trucks} trucks got through. {verdict}"
+}
+
 test "a whole winter with one more fence in the west" {
   set_time_limit(20m)
   var world = World(1)
   world.obey(tap(4))
   play_until(edit world, 600)
   expect flakes(world) == (509, 234_392, 137_447) and world.readout().percent_open == 82
+  expect world.readout().announcement() == closing_words(82, 35, "Silver medal: gold takes 90%.")
 }
 
 test "a whole winter with a fence moved west, and a later one in the east" {
@@ -134,6 +139,7 @@ test "a whole winter with a fence moved west, and a later one in the east" {
   play_until(edit world, 600)
   expect slats(world.winter) == (10, 23, 3, 12)
   expect flakes(world) == (538, 263_545, 108_456) and world.readout().percent_open == 94
+  expect world.readout().announcement() == closing_words(94, 36, "Gold medal.")
 }
 
 test "a whole winter in which two storms are calmed" {
@@ -146,6 +152,7 @@ test "a whole winter in which two storms are calmed" {
 
   play_until(edit world, 600)
   expect flakes(world) == (2_842, 164_441, 194_786) and world.readout().percent_open == 64
+  expect world.readout().announcement() == closing_words(64, 31, "Practice: you calmed the storms.")
 }
 
 test "a whole winter in which two storms are fed, and a gale is raised in a lull" {
@@ -158,4 +165,5 @@ test "a whole winter in which two storms are fed, and a gale is raised in a lull
 
   play_until(edit world, 600)
   expect flakes(world) == (2_760, 162_387, 214_236) and world.readout().percent_open == 62
+  expect world.readout().announcement() == closing_words(62, 30, "No medal: bronze takes 70%.")
 }
