@@ -98,6 +98,16 @@ main { --report-width: 16.5rem; --ledger-width: 12rem; --above-toolbar: 0.5rem; 
 .stripes li { display: flex; align-items: center; gap: 0.5em; margin: 0; }
 .swatch { width: 1.2em; height: 0.7em; border-radius: 2px; }
 
+.panel.edge { top: 56%; width: 2.75rem; height: 2.75rem; min-height: 0; padding: 0; color: #ffd08a; }
+.edge svg { width: 1.5rem; height: 1.5rem; }
+.edge-west { left: 0.25rem; }
+.edge-east { right: 0.25rem; }
+
+/* In a low window there's no sky to spare, so the edges' marks go below the ground's line. */
+@media (34rem < width <= 78rem) and (max-height: 30rem) {
+  .panel.edge { top: calc(70% + 0.3rem); height: 2rem; }
+}
+
 /* Where there's no room beside the toolbar, the stripes go under the road's report at its tallest. */
 @media (max-width: 78rem) {
   .stripes { top: 12rem; }

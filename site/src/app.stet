@@ -6,7 +6,9 @@ import widgets/dialog
 import widgets/toasts
 import widgets/tooltips
 import ./controls
+import ./draw/camera { Edge }
 import ./help
+import ./marks { EdgeMark }
 import ./panels { Ledger, RoadReport, Stripes }
 import ./readout { Readout }
 import ./rules/snow { Snow }
@@ -34,6 +36,7 @@ const step_seconds = 1.0 / 60.0
 var screen: HTMLCanvasElement? = none
 var has_gpu: Bool? = none
 var latest: Readout? = none
+var marked_edges: List<Edge> = []
 
 // A browser may take its GPU away, as after a long sleep, and then have none for a while.
 task find_gpu {
@@ -72,6 +75,7 @@ task play {
 
     world.draw(canvas)
     @latest = world.readout()
+    @marked_edges = world.edges_with_more()
   }
 }
 
@@ -109,6 +113,7 @@ view Page() {
       if readout.layers is some(layers) {
         <Stripes layers={layers} on.close={controls.order(:fill_cut)}/>
       }
+      for edge in @marked_edges { <EdgeMark edge={edge}/> }
       <Toolbar readout={readout}/>
     }
     <help.Help/>

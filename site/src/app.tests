@@ -532,8 +532,9 @@ test "the report counts down the winter's own time, and the help says how long i
 fn expect_panels_apart(tab: BrowserTab) {
   for (width, height) in [(568, 320), (390, 800), (600, 800), (960, 600)] {
     tab.resize(width, height)
+    wait(50ms)
     boxes = tab.bounding_boxes(css(".panel")) + [drifts(width, height, 4)]
-    expect (width, height, boxes.size, are_apart(boxes)) == (width, height, 5, true)
+    expect (width, height, tab.count(css(".stripes")), are_apart(boxes)) == (width, height, 1, true)
   }
 }
 
@@ -551,7 +552,7 @@ test "when a winter is over, the report says so, and only a cut or a new winter 
   wait(2s)
   report = tab.texts(css(".report p"))
   expect report[1..] == [
-    "The winter is over. The road was open for 63% of it. 31 trucks got through. No medal: bronze takes 70%."
+    "The winter is over. The road was open for 63% of it. 31 trucks got through. No medal: bronze takes 70%.",
   ]
   expect tab.count(role(:status), showing: "63%") == 1
   expect stock(tab)[0] == "22 slats in hand" and slats(tab) == ["10", "12", "0"]
@@ -649,6 +650,62 @@ test "the keys reach both ends of the field, in a window of any shape and at any
   tab.press("s")
   wait(50ms)
   expect tab.is_visible("That's too near the edge of the field.")
+}
+
+fn marks_shown(tab: BrowserTab) -> List<Str> {
+  ["west", "east"].filter(edge => tab.is_visible("Look further {edge}"))
+}
+
+test "an upright phone marks both edges, and the east mark leads to a place for a fence at 44 m" {
+  set_time_limit(20m)
+  tab = open_window(390, 800, has_touch: true)
+  wait(50ms)
+  expect marks_shown(tab) == ["west", "east"]
+  expect are_apart(tab.bounding_boxes(css(".panel, .hint")))
+  tab.tap("Look further east")
+  wait(50ms)
+  expect marks_shown(tab) == ["west"] and tab.is_visible("4 fences left")
+
+  // The window shows 12.5 pixels to the meter, and now ends at 48 m.
+  tab.finger_down(css("canvas"), 390 - 4 * 12.5, 540)
+  tab.finger_up()
+  wait(50ms)
+  expect tab.is_visible("3 fences left")
+  for _ in 0..2 {
+    tab.tap("Look further west")
+    wait(50ms)
+  }
+
+  expect marks_shown(tab) == ["east"]
+  tab.resize(960, 600)
+  wait(50ms)
+  tap_unseen(tab, 44)
+  expect tab.is_visible("6 slats back, 0 lost in the snow.")
+}
+
+test "a sideways window is only marked while it's zoomed in, and the marks cover nothing" {
+  set_time_limit(20m)
+  tab = open_window(960, 600, has_touch: each(false, true))
+  wait(50ms)
+  expect marks_shown(tab).is_empty()
+
+  // This brings up the longest toast and a cut's list.
+  tab.click("Pause")
+  choose_fence(tab, 100, 60)
+  for x in [18.0, 20, 22, 24, 26] { tap_unseen(tab, x) }
+  for key in ["c", "s", "z"] { tab.press(key) }
+  wait(500ms)
+  for (width, height) in [(568, 320), (844, 390), (769, 481), (1249, 480), (1600, 900)] {
+    tab.resize(width, height)
+    boxes = tab.bounding_boxes(css(".panel, .toast"))
+    expect (width, height, boxes.size, are_apart(boxes)) == (width, height, 7, true)
+  }
+
+  tab.resize(568, 320)
+  expect tab.bounding_boxes(css(".edge")).count(mark => contains(below_ground(568, 320), mark)) == 2
+  tab.press("x")
+  wait(50ms)
+  expect marks_shown(tab).is_empty()
 }
 
 fn is_marked(tab: BrowserTab, x: F64) -> Bool { look(tab, x, -0.5).r > look(tab, x, -0.5).b + 150 }

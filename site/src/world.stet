@@ -2,7 +2,7 @@
 import browser
 import graphics
 import shading { Vec2, black, vec2 }
-import ./draw/camera { Camera }
+import ./draw/camera { Camera, Edge }
 import ./draw/cut { Cut }
 import ./draw/gusts { Streak }
 import ./draw/light { Light }
@@ -106,6 +106,8 @@ pub fn World.step(edit self, seconds: F32) {
 }
 
 pub fn World.readout(self) -> Readout { Readout.of(@winter, @cut?.probe) }
+
+pub fn World.edges_with_more(self) -> List<Edge> { @camera.edges_with_more() }
 
 pub fn World.draw(self, canvas: HTMLCanvasElement) {
   (frame, view) = (graphics.Frame.new(canvas), @camera.view())
