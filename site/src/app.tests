@@ -618,6 +618,21 @@ test "calming two storms makes a winter practice, until a new one is begun" {
   expect not tab.has_text(css(".report"), "Practice")
 }
 
+test "the hint names what gold takes, and the help explains slats, medals and practice" {
+  set_time_limit(10m)
+  tab = open_window(960, 600)
+  wait(50ms)
+  expect tab.has_text(css(".hint"), "90% wins gold")
+  tab.click("Help")
+  for words in [
+    "Every third truck that gets through delivers one.",
+    "gold from 90%, silver from 80% and bronze from 70%.",
+    "for more than 10 seconds in all, the winter is only practice",
+  ] {
+    expect tab.has_text(role(:dialog), words)
+  }
+}
+
 test "the keys set a fence and open the help" {
   set_time_limit(10m)
   tab = open_world()

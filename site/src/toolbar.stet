@@ -4,12 +4,13 @@ import widgets/dialog
 import ./controls { Tool }
 import ./help
 import ./readout { Readout }
+import ./rules/verdict { gold }
 
 pub view Toolbar(readout: Readout) {
   <footer class="toolbar panel">
     if not controls.has_played and not readout.is_over {
       <p class="hint">
-        "Keep the road open. Tap a field to set a fence, and drag to raise a gale."
+        "Keep the road open: {gold}% wins gold. Tap a field to set a fence, and drag to raise a gale."
       </p>
     }
     <div class="segmented" role="group" aria-label="What a tap does">
