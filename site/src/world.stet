@@ -60,6 +60,14 @@ pub fn World.obey(edit self, order: Order) -> ignorable Salvage? {
       and identical(@winter.seconds, old @winter.seconds)
   }
 
+  // Nor any snow, nor the count that makes a winter practice. Only a new winter resets that.
+  claim if order is :new_winter(_) {
+    @winter.weather.seconds_calmed == 0 and @winter.slats_in_hand == 12 and @winter.slats_lost == 0
+  } else {
+    identical(@winter.snow, old @winter.snow)
+      and identical(@winter.weather.seconds_calmed, old @winter.weather.seconds_calmed)
+  }
+
   match order {
     :new_winter(seed) => (@winter, @cut) = (Winter(seed), none)
     :cut(place) => @cut = Cut { probe: place_at(@x_at(place)) }
@@ -84,6 +92,9 @@ fn World.blow(edit self, at: Vec2, distance: F32) {
 
 // `design` is none unless the fence is the chosen tool.
 pub fn World.hover(edit self, place: F32?, design: Design?) {
+  // No plan is shown for a fence that would be refused.
+  claim if @plan is some(shown) { @winter.refusal_of(shown) is none }
+
   (@aim, @plan) = (place.map(share => @x_at(share)), none)
   fence = @fence_at(place else return, design else return)
   if @winter.refusal_of(fence) is none { @plan = fence }

@@ -121,6 +121,26 @@ pub fn Winter.step(edit self, seconds: F32) {
   @gate_lowered = (@gate_lowered + (if is_closed { seconds } else { -seconds })).clamp(0, 1)
 }
 
+// Only the proof below uses this. It's an optional since a step isn't proved to return.
+fn Winter.after(self, seconds: F32) -> Winter? {
+  var later = self
+  later.step(seconds)
+  later
+}
+
+// Slats move no snow: however they're shared out, a step does the same to everything else.
+pub proof fn slats_move_no_snow(one: Winter, other: Winter, seconds: F32) {
+  claim if differs_only_in_slats(one, other)
+      and one.after(seconds) is some(a)
+      and other.after(seconds) is some(b) {
+    differs_only_in_slats(a, b)
+  }
+}
+
+spec fn differs_only_in_slats(one: Winter, other: Winter) -> Bool {
+  identical(one, Winter { ..other, slats_in_hand: one.slats_in_hand, slats_lost: one.slats_lost })
+}
+
 pub fn Winter.is_over(self) -> Bool { @seconds >= minutes_long * 60 }
 
 // It's rounded up, so that 0 means that the winter is over.
@@ -192,6 +212,13 @@ fn Winter.refusal_at(self, x: F32) -> Refusal? {
 
 // Why this fence can't be set, or none if it can.
 pub fn Winter.refusal_of(self, fence: Fence) -> Refusal? {
+  claim (result is none) == (@refusal_at(fence.x) is none and fence.slats() <= @slats_in_hand)
+
+  // The player is only told of a lack of slats if more of them would help.
+  claim if result is some(:too_few_slats(needed, in_hand)) {
+    @refusal_at(fence.x) is none and needed == fence.slats() and in_hand == @slats_in_hand
+  }
+
   if @refusal_at(fence.x) is some(refusal) { return refusal }
   if fence.slats() > @slats_in_hand { return :too_few_slats(fence.slats(), @slats_in_hand) }
   none
