@@ -25,6 +25,9 @@ const arms_reach: F32 = 0.9
 // Without this limit, fence upon fence would raise the drifts out of the picture.
 const deepest_footing: F32 = 4
 
+// How long a pull can be undone for, by the winter's own clock.
+pub const undo_seconds = 10
+
 pub type Refusal =
   | winter_over
   | off_the_field
@@ -33,6 +36,8 @@ pub type Refusal =
   | too_deep
   | none_left
   | too_few_slats(needed: Size, in_hand: Size)
+  | nothing_to_undo
+  | none_left_to_undo
 
 pub fn Refusal.reason(self) -> Text {
   match self {
@@ -43,6 +48,9 @@ pub fn Refusal.reason(self) -> Text {
     :too_deep => "The snow is too deep there to anchor a fence."
     :none_left => "You have no fences left. Tap one to pull it up, or let the snow bury one."
     :too_few_slats(needed, in_hand) => "That fence takes {needed} slats, and you have {in_hand}."
+    :nothing_to_undo => "There's nothing to undo."
+    // This doesn't suggest pulling one up, which would end the chance to undo.
+    :none_left_to_undo => "You have no fences left, so that one can't go back."
   }
 }
 
@@ -52,6 +60,10 @@ pub data Salvage { back: Size, lost: Size }
 pub fn Salvage.words(self) -> Text {
   "{@back.with_noun("slat", "slats")} back, {@lost} lost in the snow."
 }
+
+// A fence that was pulled up when the clock read `seconds`. It was at `index` in the winter's list,
+// and left `others` there, so any more than that have been set since.
+data Pull { fence: Fence, salvage: Salvage, seconds: F64, index: Size, others: Size }
 
 // `gate_lowered` runs from 0 when the road's gate is up to 1 when it's down.
 pub type Winter {
@@ -65,6 +77,7 @@ pub type Winter {
   pub readonly gate_lowered: F32 = 0,
   pub readonly slats_in_hand: Size = opening_slats,
   pub readonly slats_lost: Size = 0,
+  last_pull: Pull? = none,
   seconds_closed: F64 = 0,
   dice: Dice,
 }
@@ -278,8 +291,40 @@ pub fn Winter.pull_up_fence(edit self, x: F32) -> Salvage? {
   if @is_over() { fail Refusal.winter_over }
   index = try @standing_fence_near(x)
   back = @slats_showing(@fences[index])
-  lost = @fences.remove(index).slats() - back
-  @slats_in_hand += back
-  @slats_lost += lost
-  Salvage { back, lost }
+  fence = @fences.remove(index)
+  salvage = Salvage { back, lost: fence.slats() - back }
+  @slats_in_hand += salvage.back
+  @slats_lost += salvage.lost
+  @last_pull = Pull { fence, salvage, seconds: @seconds, index, others: @fences.size }
+  salvage
+}
+
+// The latest pull, until it's undone or its time runs out.
+fn Winter.recent_pull(self) -> Pull? {
+  pull = try @last_pull
+  if @seconds - pull.seconds >= undo_seconds { none } else { pull }
+}
+
+// Why this pull can't be undone, or none if it can.
+fn Winter.refusal_to_undo(self, pull: Pull) -> Refusal? {
+  if @is_over() { return :winter_over }
+
+  // The wind can uncover a close neighbor or a sixth fence, and a pull that's undone at once has to
+  // leave even those as they were.
+  has_built = @fences.size > pull.others
+  has_played_on = has_built or @seconds > pull.seconds
+  if has_played_on and @standing_fence_near(pull.fence.x) is not none { return :too_close }
+  if has_built and @is_standing(pull.fence) and @fences_left() == 0 { return :none_left_to_undo }
+  if pull.salvage.back > @slats_in_hand { return :too_few_slats(pull.salvage.back, @slats_in_hand) }
+  none
+}
+
+// The fence goes back to its old place in the list, since a flake meets the fences in that order.
+pub fn Winter.undo_pull(edit self) {
+  pull = @recent_pull() else fail Refusal.nothing_to_undo
+  if @refusal_to_undo(pull) is some(refusal) { fail refusal }
+  @fences.insert(pull.index, pull.fence)
+  @slats_in_hand -= pull.salvage.back
+  @slats_lost -= pull.salvage.lost
+  @last_pull = none
 }

@@ -186,7 +186,8 @@ test "a fence takes its slats from the hand, and is refused if there are too few
 
   winter.set_fence(winter.plan_fence(20, 4, 0.12))
   expect slats(winter) == (0, 24, 0, 0)
-  expect winter.pull_up_fence(20) == Salvage { back: 12, lost: 0 } and winter == Winter(1)
+  expect winter.pull_up_fence(20) == Salvage { back: 12, lost: 0 }
+  expect Winter { ..winter, last_pull: none } == Winter(1)
 }
 
 test "the deeper a fence stands in its drift, the fewer of its slats come back" {
@@ -234,4 +235,137 @@ test "a fence whose top is level with the snow is buried, whatever it was set on
     level_snow(edit winter, 20, footing + 200)
     expect not winter.is_standing(fence)
   }
+}
+
+test "a pull that's undone at once leaves the winter as it was, with its fences in order" {
+  var winter = Winter(1)
+  expect winter.undo_pull() fails Refusal.nothing_to_undo
+  winter.set_fence(winter.plan_fence(20, 2.5, 0.24))
+  expect winter.undo_pull() fails Refusal.nothing_to_undo
+
+  before = copy winter
+  expect winter.pull_up_fence(each(13, 20)) is not none
+  winter.undo_pull()
+  expect winter == before
+  expect winter.undo_pull() fails Refusal.nothing_to_undo
+}
+
+test "an undo takes back the slats of the pull, though the snow has since gone down" {
+  set_time_limit(5m)
+  var winter = Winter(1)
+  pass(edit winter, 36)
+  expect winter.wind.air_at(13).surface.to_fixed(1) == "2.2"
+  expect winter.pull_up_fence(13)?.words() == "2 slats back, 5 lost in the snow."
+  pass(edit winter, 8)
+  expect winter.wind.air_at(13).surface.to_fixed(1) == "1.3" and slats(winter) == (15, 5, 5, 1)
+
+  snow = copy winter.snow
+  winter.undo_pull()
+  expect slats(winter) == (13, 12, 0, 1) and winter.snow == snow
+  expect winter.fences == autumn.fences and winter.fences[1].top() == 3
+  expect winter.pull_up_fence(13)?.words() == "4 slats back, 3 lost in the snow."
+}
+
+test "a pull can be undone until its tenth second is up" {
+  set_time_limit(5m)
+  var winter = Winter(1)
+  expect winter.pull_up_fence(13) is not none
+  for _ in 0..599 { winter.step(1.0 / 60.0) }
+  var in_time = copy winter
+  in_time.undo_pull()
+  expect in_time.slats_lost == 0
+
+  winter.step(1.0 / 60.0)
+  expect winter.undo_pull() fails Refusal.nothing_to_undo
+  expect winter.slats_lost == 3
+}
+
+fn expect_no_undo(edit winter: Winter, reason: Str) {
+  before = copy winter
+  winter.undo_pull() catch refusal {
+    expect refusal.reason() == reason and winter == before
+    return
+  }
+
+  panic("the pull was undone")
+}
+
+test "an undo is refused within 90 cm of a new fence, and no further off" {
+  var winter = Winter(1)
+  expect winter.pull_up_fence(13) is not none
+  (x, is_near) = each((12.09, false), (12.11, true), (13.89, true), (13.91, false))
+  winter.set_fence(winter.plan_fence(F32(x), 1, 0.6))
+  if is_near {
+    expect_no_undo(edit winter, "That's too near another fence.")
+  }
+
+  if not is_near { winter.undo_pull() }
+}
+
+test "an undo is refused while its slats are spent, and works once a truck has made them up" {
+  set_time_limit(5m)
+  var winter = Winter(1)
+  pass(edit winter, 36)
+  expect winter.pull_up_fence(13) == Salvage { back: 2, lost: 5 }
+  winter.set_fence(winter.plan_fence(44, 3, 0))
+  expect_no_undo(edit winter, "That fence takes 2 slats, and you have 1.")
+  pass(edit winter, 8)
+  winter.undo_pull()
+  expect slats(winter) == (0, 25, 0, 1)
+}
+
+// Each is 1 m high, and takes two slats.
+fn set_low_fences(edit winter: Winter, places: [F32]) {
+  for x in places { winter.set_fence(winter.plan_fence(x, 1, 0.6)) }
+}
+
+test "a fence that's been replaced can't come back as a sixth, unless it's buried by then" {
+  var winter = Winter(1)
+  expect winter.pull_up_fence(13) is not none
+  set_low_fences(edit winter, [18, 20, 22, 24])
+  var as_fifth = copy winter
+  as_fifth.undo_pull()
+  expect as_fifth.fences_left() == 0
+
+  set_low_fences(edit winter, [26])
+  expect_no_undo(edit winter, "You have no fences left, so that one can't go back.")
+  level_snow(edit winter, 13, 900)  // This is too deep for a new fence, too.
+  winter.undo_pull()
+  expect winter.fences[..2] == autumn.fences and slats(winter) == (2, 22, 0, 0)
+}
+
+test "a sixth fence that the wind uncovered can be put back" {
+  var winter = Winter(1)
+  set_low_fences(edit winter, [18, 20, 22, 24])
+  level_snow(edit winter, 6, 200)
+  expect winter.fences.count(fence => winter.is_standing(fence)) == 6
+  fences = copy winter.fences
+  expect winter.pull_up_fence(each(6, 20)) is not none
+  winter.seconds += each(0, 5)
+  winter.undo_pull()
+  expect winter.fences == fences
+}
+
+test "a neighbor stops an undo only while it's uncovered, and never one that's made at once" {
+  var winter = Winter(1)
+  set_low_fences(edit winter, [6.5])
+  level_snow(edit winter, 6, 200)
+  before = copy winter
+  expect winter.pull_up_fence(6.5) is not none
+  winter.undo_pull()
+  expect winter == before
+
+  expect winter.pull_up_fence(6.5) is not none
+  winter.seconds += 1
+  expect_no_undo(edit winter, "That's too near another fence.")
+  level_snow(edit winter, 6, 300)
+  winter.undo_pull()
+  expect winter.fences == before.fences
+}
+
+test "a finished winter takes no fence back" {
+  var winter = ending_in(0.5)
+  expect winter.pull_up_fence(13) is not none
+  pass(edit winter, 1)
+  expect_no_undo(edit winter, "The winter is over.")
 }
