@@ -81,12 +81,12 @@ task play {
 
 fn pass_input(edit world: World) {
   for order in controls.take_orders() {
-    salvage = world.obey(order) catch refusal {
+    outcome = world.obey(order) catch refusal {
       toasts.show(refusal.reason())
       continue
     }
 
-    if salvage is some(slats) { toasts.show(slats.words()) }
+    if outcome is some(done) { toasts.show(done.words()) }
   }
 
   world.hover(controls.aim, if controls.tool == :fence { controls.design } else { none })

@@ -208,6 +208,46 @@ test "the page says when there are too few slats, and how many a fence gives bac
   expect stock(tab)[0] == "16 slats in hand" and slats(tab) == ["0", "5", "3"]
 }
 
+fn open_paused() -> BrowserTab {
+  tab = open_window(960, 600)
+  wait(50ms)
+  tab.click("Pause")
+  tab
+}
+
+fn latest_toast(tab: BrowserTab) -> List<Text> { tab.texts(css(".toast > :first-child")) }
+
+// Presses U, and returns what the page says.
+fn undo_by_key(tab: BrowserTab) -> List<Text> {
+  tab.press("u")
+  wait(100ms)
+  latest_toast(tab)
+}
+
+test "U puts back the latest fence alone, and only once" {
+  set_time_limit(10m)
+  tab = open_paused()
+  tap_unseen(tab, 20)
+  expect undo_by_key(tab) == ["There's nothing to undo."]
+  for x in [13.0, 20] { tap_unseen(tab, x) }
+  expect stock(tab)[0] == "16 slats in hand"
+  expect undo_by_key(tab) == ["The fence is back."]
+  expect stock(tab)[0] == "10 slats in hand" and slats(tab) == ["0", "11", "3"]
+  expect undo_by_key(tab) == ["There's nothing to undo."]
+  tap_unseen(tab, 20)
+  expect latest_toast(tab) == ["6 slats back, 0 lost in the snow."]
+}
+
+test "the help explains Undo, and lists its key" {
+  set_time_limit(10m)
+  tab = open_paused()
+  tab.click("Help")
+  expect tab.has_text(role(:dialog), "Undo puts back the last fence that you pulled up")
+  expect tab.has_text(role(:dialog), "You have 10 seconds")
+  row = tab.texts(css("dialog dt")).find("Undo the latest pull") else panic("Undo isn't listed")
+  expect tab.texts(css("dialog dd"))[row] == "U"
+}
+
 test "a right click leaves a fence standing" {
   set_time_limit(10m)
   tab = open_window(960, 600)

@@ -10,6 +10,7 @@ import ./sim/winter
 type Action =
   | aim(F32)
   | use_tool
+  | undo
   | gale(F32)
   | zoom(F32)
   | slide(F32)
@@ -23,6 +24,7 @@ const commands: List<Command<Action>> = [
   Command { id: :aim(-0.02), label: "Aim further west", keys: "a" },
   Command { id: :aim(0.02), label: "Aim further east", keys: "d" },
   Command { id: :use_tool, label: "Set, pull up or cut there", keys: "s" },
+  Command { id: :undo, label: "Undo the latest pull", keys: "u" },
   Command { id: :gale(-0.1), label: "Blow toward the west", keys: "q" },
   Command { id: :gale(0.1), label: "Blow toward the east", keys: "e" },
   Command { id: :zoom(1.5), label: "Zoom in", keys: "z" },
@@ -43,6 +45,7 @@ pub fn press_key(event: KeyEvent) {
   match action {
     :aim(distance) => controls.move_aim(distance)
     :use_tool => controls.use_tool(controls.aim else 0.5)
+    :undo => controls.order(:undo)
     :gale(distance) => controls.order(:blow(vec2(0.5, 0.5), distance))
     :zoom(scale) => controls.order(:move_camera(controls.aim else 0.5, scale, 0))
     :slide(distance) => controls.order(:move_camera(0.5, 1, distance))
@@ -68,6 +71,10 @@ pub view Help() {
         <b>"Slats"</b>
         " are what fences are built from, and a tall or solid fence takes more. Every third truck that gets through delivers one."
         " Pulling up a fence returns the slats above the snow, and the rest are lost. A buried fence keeps its slats until the wind uncovers it."
+      </p>
+      <p>
+        <b>"Undo"</b>
+        " puts back the last fence that you pulled up, with all its slats. You have {winter.undo_seconds} seconds, which Pause stops and Hurry speeds."
       </p>
       <p>
         <b>"Drag"</b>

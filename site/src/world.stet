@@ -21,11 +21,22 @@ pub fn Design.slats(self) -> Size { slats_within(@height * 10, @gap * 10) }
 // What the player can ask for. Places and distances are shares of the window's size.
 pub type Order =
   | toggle_fence(place: F32, design: Design)
+  | undo
   | cut(place: F32)
   | fill_cut
   | new_winter(seed: u32)
   | blow(at: Vec2, distance: F32)
   | move_camera(anchor: F32, scale: F32, slide: F32)
+
+// What an order did, where the player is told of it.
+pub type Outcome = pulled_up(Salvage) | put_back
+
+pub fn Outcome.words(self) -> Text {
+  match self {
+    :pulled_up(salvage) => salvage.words()
+    :put_back => "The fence is back."
+  }
+}
 
 // A drag across the whole window would add this many meters a second to the wind.
 const drag_strength: F32 = 70
@@ -47,8 +58,7 @@ pub fn World.new(seed: u32) -> World { World { winter: Winter(seed), camera: Cam
 // `aspect` is the window's width over its height.
 pub fn World.resize(edit self, aspect: F32) { @camera.resize(aspect) }
 
-// If a fence is pulled up, this returns what became of its slats.
-pub fn World.obey(edit self, order: Order) -> ignorable Salvage? {
+pub fn World.obey(edit self, order: Order) -> ignorable Outcome? {
   // Nothing that the player asks for changes a winter that has had its ten minutes.
   claim if old @winter.seconds >= 600 and order is not :new_winter(_) {
     identical(@winter, old @winter) and identical(@streaks, old @streaks)
@@ -75,8 +85,12 @@ pub fn World.obey(edit self, order: Order) -> ignorable Salvage? {
     :move_camera(anchor, scale, slide) => @camera.move(anchor, scale, slide)
     :blow(at, distance) => @blow(@camera.to_world(at), distance)
     :toggle_fence(place, design) => {
-      if @winter.pull_up_fence(@x_at(place)) is some(salvage) { return salvage }
+      if @winter.pull_up_fence(@x_at(place)) is some(salvage) { return :pulled_up(salvage) }
       @winter.set_fence(@fence_at(place, design))
+    }
+    :undo => {
+      @winter.undo_pull()
+      return :put_back
     }
   }
 

@@ -24,7 +24,14 @@ test "every design's price is what its fence is built from" {
 }
 
 // Places run a little past both sides of the window.
-type Move = fence(place: u8, height: u8, gap: u8) | cut(place: u8) | drag(i8) | zoom(u8) | wait
+type Move =
+  | fence(place: u8, height: u8, gap: u8)
+  | undo
+  | cut(place: u8)
+  | drag(i8)
+  | zoom(u8)
+  | wait
+
 type Moves = List<Move> where it.size <= 12
 
 fn share(place: u8) -> F32 { F32(place) / 212 - 0.1 }
@@ -35,6 +42,7 @@ fn order_for(move: Move) -> Order? {
       height: 100 + Int(height % 7) * 50,
       gap: Int(gap % 6) * 12,
     })
+    :undo => :undo
     :cut(place) => :cut(share(place))
     :drag(distance) => :blow(vec2(0.5, 0.5), F32(distance) / 128)
     :zoom(scale) => :move_camera(0.5, F32(scale) / 64, 0)
@@ -166,4 +174,14 @@ test "a whole winter in which two storms are fed, and a gale is raised in a lull
   play_until(edit world, 600)
   expect flakes(world) == (2_760, 162_387, 214_236) and world.readout().percent_open == 62
   expect world.readout().announcement() == closing_words(62, 30, "No medal: bronze takes 70%.")
+}
+
+test "a whole winter that begins with a pull and its undo goes as an untouched one does" {
+  set_time_limit(20m)
+  var world = World(1)
+  world.obey(tap(13))
+  expect world.obey(:undo) == Outcome.put_back
+  play_until(edit world, 600)
+  expect flakes(world) == (2_736, 163_484, 206_445) and slats(world.winter) == (22, 12, 0, 10)
+  expect world.readout().announcement() == closing_words(63, 31, "No medal: bronze takes 70%.")
 }
