@@ -58,16 +58,43 @@ dialog { background: #16244a; }
 
 /* The latest toast takes the hint's place, where it hides neither the road nor the stock of slats. */
 .toasts {
-  --toasts-inset: auto 0 3.5rem;
+  --toasts-inset: auto var(--east, 0) 3.5rem var(--west, 0);
   width: fit-content;
   max-width: calc(100% - 1rem);
   margin: 0 auto var(--above-toolbar);
 }
 @supports (anchor-name: --toolbar) {
-  .toasts { --toasts-inset: auto 0 anchor(--toolbar top, 1rem); }
+  .toasts { --toasts-inset: auto var(--east, 0) anchor(--toolbar top, 1rem) var(--west, 0); }
 }
 .toast { margin: 0; padding-block: 0; min-height: 1.9rem; font-size: 0.85rem; }
 .toast ~ .toast { display: none; }
+
+/* Undo stands at the west end of the toasts' row, which makes room for it. It's outside the toolbar's
+   own rows, so that no control moves as it comes and goes. */
+main {
+  --undo-width: 4.75rem;
+  --row-margin: 0.5rem;
+  --row-inset: max(var(--row-margin), 50vw - 20.25rem);
+}
+.toolbar .undo {
+  position: absolute;
+  bottom: calc(100% + var(--above-toolbar));
+  left: calc(50% - 50vw + var(--row-inset));
+  width: var(--undo-width);
+  height: 2.75rem;
+  padding: 0;
+  gap: 0.25rem;
+  border: 0;
+  border-radius: 0.8rem;
+  background: #f2a03c;
+  box-shadow: 0 1px 6px rgb(16 28 60 / 0.3);
+  color: #101c3c;
+}
+main:has(.undo) .toasts {
+  --west: calc(var(--row-inset) + var(--undo-width) + 0.25rem);
+  --east: max(var(--row-margin), 50vw - 15.25rem);
+  max-width: calc(100% - var(--west) - var(--east));
+}
 
 .panel p, .panel dd { margin: 0; }
 .aside, .counts dt { color: #b4c3e4; }
@@ -106,6 +133,7 @@ main { --report-width: 16.5rem; --ledger-width: 12rem; --above-toolbar: 0.5rem; 
 /* In a low window there's no sky to spare, so the edges' marks go below the ground's line. */
 @media (34rem < width <= 78rem) and (max-height: 30rem) {
   .panel.edge { top: calc(70% + 0.3rem); height: 2rem; }
+  main { --row-margin: 3.25rem; }
 }
 
 /* Where there's no room beside the toolbar, the stripes go under the road's report at its tallest. */
@@ -140,7 +168,13 @@ main { --report-width: 16.5rem; --ledger-width: 12rem; --above-toolbar: 0.5rem; 
   main { --above-toolbar: 0.25rem; }
 }
 
-/* On the smallest of those, the tools give up their icons to make room for the stock. */
+/* In the lowest, the toolbar drops to the window's edge, so that Undo can be a finger high. */
+@media (34rem < width) and (max-height: 22.5rem) {
+  .toolbar { bottom: 0; padding-block: 0.1rem; }
+  main { --above-toolbar: 0.05rem; }
+}
+
+/* On the narrowest of those low windows, the tools give up their icons to make room for the stock. */
 @media (34rem < width <= 40rem) and (max-height: 40rem) {
   .toolbar { gap: 0.4rem; }
   .toolbar .segmented svg { display: none; }

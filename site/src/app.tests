@@ -228,7 +228,7 @@ test "U puts back the latest fence alone, and only once" {
   set_time_limit(10m)
   tab = open_paused()
   tap_unseen(tab, 20)
-  expect undo_by_key(tab) == ["There's nothing to undo."]
+  expect not tab.is_visible("Undo") and undo_by_key(tab) == ["There's nothing to undo."]
   for x in [13.0, 20] { tap_unseen(tab, x) }
   expect stock(tab)[0] == "16 slats in hand"
   expect undo_by_key(tab) == ["The fence is back."]
@@ -236,6 +236,141 @@ test "U puts back the latest fence alone, and only once" {
   expect undo_by_key(tab) == ["There's nothing to undo."]
   tap_unseen(tab, 20)
   expect latest_toast(tab) == ["6 slats back, 0 lost in the snow."]
+}
+
+fn undo_by_button(tab: BrowserTab) -> List<Text> {
+  tab.click("Undo")
+  wait(100ms)
+  latest_toast(tab)
+}
+
+// The slats in hand and the fences left, and then the slats in fences and lost.
+fn holdings(tab: BrowserTab) -> List<Text> { tab.texts(css(".in-hand, .supply")) + slats(tab)[1..] }
+
+test "Undo appears when a fence is pulled up, puts it back, and goes" {
+  set_time_limit(10m)
+  tab = open_paused()
+  expect not tab.is_visible("Undo") and undo_by_key(tab) == ["There's nothing to undo."]
+  tap_unseen(tab, 13)
+  expect holdings(tab) == ["16 slats in hand", "5 fences left", "5", "3"]
+  expect undo_by_button(tab) == ["The fence is back."]
+  expect holdings(tab) == ["12 slats in hand", "4 fences left", "12", "0"]
+
+  // The keys still work, though the button that had the focus has gone.
+  expect not tab.is_visible("Undo") and undo_by_key(tab) == ["There's nothing to undo."]
+}
+
+// Plays the opening winter, and pulls up the fence at 13 m at 30 s.
+fn open_after_pull() -> BrowserTab {
+  tab = open_window(960, 600)
+  tab.set_frame_rate(20)
+  wait(30s)
+  tap_unseen(tab, 13)
+  tab
+}
+
+test "Undo lasts for ten of the winter's seconds, which Hurry speeds" {
+  set_time_limit(20m)
+  tab = open_after_pull()
+  speed = each(1, 3)
+  if speed == 3 { tab.click("Hurry") }
+  wait(9s / speed)
+  expect tab.is_visible("Undo")
+  wait(2s / speed)
+  expect not tab.is_visible("Undo") and undo_by_key(tab) == ["There's nothing to undo."]
+  expect slats(tab)[2] == "5"
+}
+
+test "Undo waits through a pause of a minute" {
+  set_time_limit(20m)
+  tab = open_after_pull()
+  wait(5s)
+  tab.click("Pause")
+  tab.set_frame_rate(2)
+  wait(60s)
+  tab.set_frame_rate(60)
+  wait(500ms)
+  expect undo_by_button(tab) == ["The fence is back."] and slats(tab)[1..] == ["12", "0"]
+}
+
+test "Undo outlasts a new fence and another message" {
+  set_time_limit(10m)
+  tab = open_paused()
+  for x in [13.0, 20, 31] { tap_unseen(tab, x) }
+  expect stock(tab)[0] == "10 slats in hand"
+  expect latest_toast(tab) == ["The plough needs the road and its verges clear."]
+  expect undo_by_button(tab) == ["The fence is back."]
+  expect holdings(tab) == ["6 slats in hand", "3 fences left", "18", "0"]
+}
+
+test "Undo is refused beside a new fence, and changes nothing" {
+  set_time_limit(10m)
+  tab = open_paused()
+  tap_unseen(tab, 13)
+  choose_fence(tab, 100, 60)
+  tap_unseen(tab, 13.5)
+  expect undo_by_button(tab) == ["That's too near another fence."] and tab.is_visible("Undo")
+  expect holdings(tab) == ["14 slats in hand", "4 fences left", "7", "3"]
+}
+
+// `x` is in pixels.
+fn pull_by_finger(tab: BrowserTab, x: F64) {
+  tab.finger_down(css("canvas"), x, 200)
+  tab.finger_up()
+  wait(500ms)
+}
+
+test "on a phone, Undo shows with the pull's message and the slats, until a new winter" {
+  set_time_limit(20m)
+  (width, height, x) = each((568, 320, 154.0), (390, 800, 82.0))  // The fence at 13 m is at x.
+  tab = open_window(width, height, has_touch: true)
+  wait(50ms)
+  tab.tap("Pause")
+  wait(500ms)  // A button shrinks for a moment when it's pressed.
+  controls = tab.bounding_boxes(css(".toolbar button, .toolbar label, .stock"))
+  pull_by_finger(tab, x)
+  expect latest_toast(tab) == ["4 slats back, 3 lost in the snow."]
+  expect tab.is_visible("16 slats in hand")
+  parts = tab.bounding_boxes(css(".undo, .toast, .toolbar"))
+  expect parts.count(part => contains(below_ground(width, height), part)) == 3 and are_apart(parts)
+  expect tab.bounding_boxes(css(".toolbar button:not(.undo), .toolbar label, .stock")) == controls
+
+  tab.tap("Undo")
+  wait(100ms)
+  expect latest_toast(tab) == ["The fence is back."] and tab.is_visible("12 slats in hand")
+
+  pull_by_finger(tab, x)
+  tab.tap("New winter")
+  expect tab.count(css(".undo")) == 1
+  tab.tap("Start")
+  wait(100ms)
+  expect not tab.is_visible("Undo") and undo_by_key(tab) == ["There's nothing to undo."]
+}
+
+test "in windows of many sizes, Undo is a finger wide and high, and nothing covers anything" {
+  set_time_limit(20m)
+  tab = open_window(960, 600, has_touch: each(false, true))
+  wait(50ms)
+
+  // This brings up the longest toast, a cut's list and both edges' marks.
+  tab.click("Pause")
+  choose_fence(tab, 100, 60)
+  for x in [13.0, 18, 20, 22, 24, 26, 40] { tap_unseen(tab, x) }
+  for key in ["c", "s", "z"] { tab.press(key) }
+  wait(500ms)
+  for (width, height) in [
+    (568, 320), (667, 320), (568, 361), (844, 390), (769, 481), (600, 567), (1249, 480),
+    (1300, 700), (1600, 900), (375, 667), (390, 800), (600, 800),
+  ] {
+    tab.resize(width, height)
+    boxes = tab.bounding_boxes(css(".panel, .toast, .undo"))
+    expect (width, height, boxes.size, are_apart(boxes)) == (width, height, 8, true)
+    row = tab.bounding_boxes(css(".toast, .undo"))
+    clear = row.count(part => contains(below_ground(width, height), part))
+    button = tab.bounding_box("Undo")
+    expect (width, height, clear, min(button.width, button.height) >= 44)
+      == (width, height, 2, true)
+  }
 }
 
 test "the help explains Undo, and lists its key" {

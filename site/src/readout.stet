@@ -22,6 +22,7 @@ pub data Readout {
   weather: Text,
   forecast: Text,
   fences_left: Int,
+  has_pull_to_undo: Bool,
   slats: Slats,
   blown_in: Int,
   airborne: Int,
@@ -65,6 +66,7 @@ pub fn Readout.of(winter: Winter, probe: Place?) -> Readout {
     weather: describe(winter.weather, snow.pack.storm),
     forecast: "The next storm is due from the {source(winter.weather.timetable.forecast)}.",
     fences_left: winter.fences_left(),
+    has_pull_to_undo: winter.has_pull_to_undo(),
     slats: Slats {
       in_hand: winter.slats_in_hand,
       in_fences: winter.slats_in_fences(),

@@ -13,6 +13,12 @@ pub view Toolbar(readout: Readout) {
         "Keep the road open: {gold}% wins gold. Tap a field to set a fence, and drag to raise a gale."
       </p>
     }
+    if readout.has_pull_to_undo {
+      <button class="undo" on.click={controls.order(:undo)}>
+        <Icon name={icons.undo_2}/>
+        "Undo"
+      </button>
+    }
     <div class="segmented" role="group" aria-label="What a tap does">
       <ToolButton tool={:fence}><Icon name={icons.fence}/>"Fence"</ToolButton>
       <ToolButton tool={:cut}><Icon name={icons.shovel}/>"Cut"</ToolButton>

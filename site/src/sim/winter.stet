@@ -305,6 +305,9 @@ fn Winter.recent_pull(self) -> Pull? {
   if @seconds - pull.seconds >= undo_seconds { none } else { pull }
 }
 
+// Whether there's a pull to offer an undo for, though that may still be refused.
+pub fn Winter.has_pull_to_undo(self) -> Bool { not @is_over() and @recent_pull() is not none }
+
 // Why this pull can't be undone, or none if it can.
 fn Winter.refusal_to_undo(self, pull: Pull) -> Refusal? {
   if @is_over() { return :winter_over }

@@ -366,6 +366,8 @@ test "a neighbor stops an undo only while it's uncovered, and never one that's m
 test "a finished winter takes no fence back" {
   var winter = ending_in(0.5)
   expect winter.pull_up_fence(13) is not none
+  expect winter.has_pull_to_undo()
   pass(edit winter, 1)
+  expect not winter.has_pull_to_undo()
   expect_no_undo(edit winter, "The winter is over.")
 }
