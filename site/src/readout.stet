@@ -35,6 +35,7 @@ pub fn Readout.of(winter: Winter, probe: Place?) -> Readout {
   spec pack = winter.snow.pack
   claim result.is_over == (winter.seconds >= 600)
   claim result.is_practice == (winter.weather.seconds_calmed > 10)
+  claim result.has_pull_to_undo == winter.has_pull_to_undo()
   claim result.percent_open == winter.percent_open() and result.trucks == winter.traffic.trips
   claim result.blown_in == result.airborne + result.lying + result.counted_out
   claim result.airborne == winter.snow.airborne.size

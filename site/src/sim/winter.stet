@@ -85,12 +85,20 @@ pub type Winter {
   // Every slat is accounted for. Each count is a Size, and so is never negative.
   claim @slats_in_hand + @fences.sum(fence => fence.slats()) + @slats_lost
     == 24 + @traffic.trips / 3
+  // The latest pull can be reversed: its fence has a place, and its lost slats are still counted.
+  claim if @last_pull is some(pull) {
+    is_in_a_field(pull.fence.x)
+      and pull.index <= pull.others <= @fences.size
+      and pull.salvage.back + pull.salvage.lost == pull.fence.slats()
+      and pull.salvage.lost <= @slats_lost
+  }
 
 // At least a meter from the edges, and clear of the road and its verges.
 spec fn is_in_a_field(x: F32) -> Bool { 1 <= x <= 26.8 or 35.2 <= x <= 47 }
 
 pub fn Winter.new(seed: u32) -> Winter {
   claim result.slats_in_hand == 12 and result.slats_lost == 0 and result.traffic.trips == 0
+  claim result.last_pull is none
 
   (snow, weather) = (autumn.snow(), Weather(seed))
   wind = Wind(weather.speed, 0, snow.pack, autumn.fences)
@@ -109,7 +117,7 @@ pub fn Winter.step(edit self, seconds: F32) {
   // A new stripe is begun, and the old snow hardens, exactly when a lull turns into a storm.
   claim @snow.pack.storm
     == old @snow.pack.storm + Int(@weather.is_stormy and not old @weather.is_stormy)
-  claim identical(@fences, old @fences)
+  claim identical(@fences, old @fences) and identical(@last_pull, old @last_pull)
   claim before flight.step(_, _, _, in_the_way, _) { identical(in_the_way, old @fences) }
 
   // No truck passes the stop line of a road that the page shows as closed.
@@ -141,7 +149,8 @@ fn Winter.after(self, seconds: F32) -> Winter? {
   later
 }
 
-// Slats move no snow: however they're shared out, a step does the same to everything else.
+// Slats move no snow: however they're shared out, and whichever pull last moved some, a step does
+// the same to everything else.
 pub proof fn slats_move_no_snow(one: Winter, other: Winter, seconds: F32) {
   claim if differs_only_in_slats(one, other)
       and one.after(seconds) is some(a)
@@ -151,7 +160,12 @@ pub proof fn slats_move_no_snow(one: Winter, other: Winter, seconds: F32) {
 }
 
 spec fn differs_only_in_slats(one: Winter, other: Winter) -> Bool {
-  identical(one, Winter { ..other, slats_in_hand: one.slats_in_hand, slats_lost: one.slats_lost })
+  identical(one, Winter {
+    ..other,
+    slats_in_hand: one.slats_in_hand,
+    slats_lost: one.slats_lost,
+    last_pull: one.last_pull,
+  })
 }
 
 pub fn Winter.is_over(self) -> Bool { @seconds >= minutes_long * 60 }
@@ -162,6 +176,7 @@ pub fn Winter.seconds_left(self) -> Int { (minutes_long * 60 - @seconds).ceil().
 pub fn Winter.push_wind(edit self, speed: F32) {
   claim if old @seconds >= 600 { identical(self, old self) }
   claim identical(@weather.timetable, old @weather.timetable)
+  claim identical(@last_pull, old @last_pull)
 
   if not @is_over() { @weather.push(speed) }
 }
@@ -247,7 +262,7 @@ pub fn Winter.set_fence(edit self, fence: Fence) {
   claim if fails { identical(self, old self) } else { identical(@fences, old @fences + [fence]) }
   claim if succeeds { @fences.count(each => @is_standing(each)) <= 5 }
   claim if succeeds { @slats_in_hand == old @slats_in_hand - fence.slats() }
-  claim identical(@snow, old @snow)
+  claim identical(@snow, old @snow) and identical(@last_pull, old @last_pull)
 
   if @refusal_of(fence) is some(refusal) { fail refusal }
   @slats_in_hand -= fence.slats()
@@ -288,6 +303,16 @@ pub fn Winter.pull_up_fence(edit self, x: F32) -> Salvage? {
       and salvage.back > 0
   }
 
+  // What's kept for an undo is the very fence that went, with the time and what became of its
+  // slats.
+  claim if succeeds and result is some(salvage) {
+    @last_pull is some(pull)
+      and identical(was.fences, @fences[..pull.index] + [pull.fence] + @fences[pull.index..])
+      and pull.others == @fences.size
+      and pull.salvage == salvage
+      and identical(pull.seconds, was.seconds)
+  }
+
   if @is_over() { fail Refusal.winter_over }
   index = try @standing_fence_near(x)
   back = @slats_showing(@fences[index])
@@ -306,7 +331,12 @@ fn Winter.recent_pull(self) -> Pull? {
 }
 
 // Whether there's a pull to offer an undo for, though that may still be refused.
-pub fn Winter.has_pull_to_undo(self) -> Bool { not @is_over() and @recent_pull() is not none }
+pub fn Winter.has_pull_to_undo(self) -> Bool {
+  claim result
+    == (@last_pull is some(pull) and not (@seconds - pull.seconds >= 10 or @seconds >= 600))
+
+  not @is_over() and @recent_pull() is not none
+}
 
 // Why this pull can't be undone, or none if it can.
 fn Winter.refusal_to_undo(self, pull: Pull) -> Refusal? {
@@ -324,10 +354,63 @@ fn Winter.refusal_to_undo(self, pull: Pull) -> Refusal? {
 
 // The fence goes back to its old place in the list, since a flake meets the fences in that order.
 pub fn Winter.undo_pull(edit self) {
+  spec was = old self
+  claim if fails { identical(self, was) }
+  claim if not was.has_pull_to_undo() { fails }
+
+  // The fence and its slats go back, the pull is forgotten, and nothing else changes.
+  claim if succeeds {
+    was.last_pull is some(pull)
+      and identical(@fences, was.fences[..pull.index] + [pull.fence] + was.fences[pull.index..])
+      and @slats_in_hand == was.slats_in_hand - pull.salvage.back
+      and @slats_lost == was.slats_lost - pull.salvage.lost
+  }
+
+  claim if succeeds {
+    identical(self, Winter {
+      ..was,
+      fences: @fences,
+      slats_in_hand: @slats_in_hand,
+      slats_lost: @slats_lost,
+      last_pull: none,
+    })
+  }
+
+  // However deep the snow is, only a neighbor, a lack of slats or a sixth fence can stop it.
+  claim if was.has_pull_to_undo() and was.last_pull is some(pull) and fails {
+    pull.salvage.back > was.slats_in_hand
+      or was.fences.count(fence => was.is_standing(fence)) >= 5
+      or any fence in was.fences { was.can_reach(fence, pull.fence.x) }
+  }
+
+  // Once play has gone on, it never crowds a standing fence.
+  claim if succeeds and was.last_pull is some(pull) {
+    if was.seconds > pull.seconds or was.fences.size > pull.others {
+      not any fence in was.fences { was.can_reach(fence, pull.fence.x) }
+    }
+  }
+
+  // Nobody gets a sixth fence by pulling one up, setting another and undoing the pull.
+  claim if succeeds and was.last_pull is some(pull) and was.fences.size > pull.others {
+    @fences.count(fence => @is_standing(fence))
+      <= max(5, was.fences.count(fence => was.is_standing(fence)))
+  }
+
   pull = @recent_pull() else fail Refusal.nothing_to_undo
   if @refusal_to_undo(pull) is some(refusal) { fail refusal }
   @fences.insert(pull.index, pull.fence)
   @slats_in_hand -= pull.salvage.back
   @slats_lost -= pull.salvage.lost
   @last_pull = none
+}
+
+// A pull that's undone at once is never refused, and leaves no trace but that there's nothing more
+// to undo. By slats_move_no_snow, that makes no difference to any later step. Nothing calls this.
+fn Winter.pull_and_undo(edit self, x: F32) {
+  require not @is_over() and @standing_fence_near(x) is not none
+  claim succeeds
+  claim identical(self, Winter { ..old self, last_pull: none })
+
+  _ = @pull_up_fence(x)
+  @undo_pull()
 }
