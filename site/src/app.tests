@@ -1,5 +1,7 @@
 import shading { Vec3, vec3 }
-import test_tabs { BoundingBox, BrowserTab, TestColor, css, open_blank_tab, open_tab, role, wait }
+import test_tabs {
+  BoundingBox, BrowserTab, TestColor, becomes_true, css, open_blank_tab, open_tab, role, wait,
+}
 import ./sim/winter { Winter }
 
 with test_tabs
@@ -936,4 +938,76 @@ test "at midnight the sun touches the horizon, under an aurora, and the windows 
   expect [14.0, 15.0, 16.0, 17.0].any(y => look(tab, 20, y).g > look(tab, 20, y).r + 30)
   window = look(tab, 23.75, 2.38)
   expect window.r > 230 and window.r > window.b + 60
+}
+
+fn open_phone() -> BrowserTab {
+  tab = open_window(390, 800, has_touch: true)
+  tab.set_frame_rate(20)
+  wait(50ms)
+  tab
+}
+
+// A finger's place is in pixels from the window's top left, whatever is there.
+fn put_finger(tab: BrowserTab, finger: Int, x: F64, y: F64) {
+  tab.finger_down(css("html"), x, y, finger: finger)
+}
+
+fn move_finger(tab: BrowserTab, finger: Int, x: F64, y: F64) {
+  tab.finger_move(css("html"), x, y, finger: finger)
+}
+
+// Opens a cut's list, which is at (250, 250), and chooses the fence again.
+fn open_list(tab: BrowserTab) {
+  tab.tap("Cut")
+  put_finger(tab, 1, 60, 500)
+  tab.finger_up()
+  tab.tap("Fence")
+  wait(100ms)
+  expect tab.bounding_box(css(".stripes ol"))
+    .overlaps(BoundingBox { x: 250, y: 250, width: 1, height: 1 })
+}
+
+fn expect_first_storm_untouched(tab: BrowserTab) {
+  expect becomes_true(7s, () => tab.texts(role(:timer)) == ["9:48 left"])
+  expect tab.texts(css(".weather")) == ["Storm 5: 13 m/s from the west"]
+  expect not tab.has_text(css(".report"), "Practice") and slats(tab)[1..] == ["12", "0"]
+}
+
+test "a pinch with one finger on a cut's list raises no wind" {
+  set_time_limit(20m)
+  tab = open_phone()
+  open_list(tab)
+  on_list = (1, 250.0, 250.0)
+  on_field = (2, 200.0, 400.0)
+  fingers = each([on_list, on_field], [on_field, on_list])
+  for pause in [6s, 0s] {
+    for (finger, x, y) in fingers { put_finger(tab, finger, x, y) }
+    move_finger(tab, 1, 280, 220)
+    move_finger(tab, 2, 140, 460)
+    for finger in [1, 2] { tab.finger_up(finger: finger) }
+    wait(pause)
+  }
+
+  expect_first_storm_untouched(tab)
+}
+
+test "a finger that slips as a pinch ends raises no wind, but the next drag does" {
+  set_time_limit(20m)
+  tab = open_phone()
+  for pause in [6s, 0s] {
+    put_finger(tab, 1, 240, 350)
+    put_finger(tab, 2, 160, 400)
+    move_finger(tab, 2, 130, 400)
+    tab.finger_up(finger: 1)
+    move_finger(tab, 2, 124, 400)
+    tab.finger_up(finger: 2)
+    wait(pause)
+  }
+
+  expect_first_storm_untouched(tab)
+  put_finger(tab, 1, 100, 400)
+  move_finger(tab, 1, 300, 400)
+  tab.finger_up()
+  wait(3.9s)
+  expect tab.texts(css(".weather")) == ["Storm 5: 28 m/s from the west"]
 }
