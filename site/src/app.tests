@@ -1,3 +1,4 @@
+import random
 import shading { Vec3, vec3 }
 import test_tabs {
   BoundingBox, BrowserTab, TestColor, becomes_true, css, open_blank_tab, open_tab, role, wait,
@@ -1010,4 +1011,54 @@ test "a finger that slips as a pinch ends raises no wind, but the next drag does
   tab.finger_up()
   wait(3.9s)
   expect tab.texts(css(".weather")) == ["Storm 5: 28 m/s from the west"]
+}
+
+// The sky, the fence at 13 m, two free places, and each kind of thing that lies over the field.
+fn places_to_touch(tab: BrowserTab) -> List<(F64, F64)> {
+  parts =
+    tab.bounding_boxes(css(".report, .stripes ol, .edge-west, label:first-of-type input, .stock"))
+  [(300.0, 400.0), (82.0, 540.0), (170.0, 540.0), (220.0, 500.0)] + parts.map(middle)
+}
+
+fn middle(box: BoundingBox) -> (F64, F64) { (box.x + box.width / 2, box.y + box.height / 2) }
+
+// Two fingers come down. Then up to three come, move and go in any order, until all have lifted.
+fn pinch_at_random(tab: BrowserTab, edit dice: random.Rng, places: [(F64, F64)]) {
+  var fingers = Map<Int, (F64, F64)>(), turns = 0
+  while turns < 2 or fingers.size > 0 {
+    turns += 1
+    finger = if turns <= 2 { turns } else { 1 + dice.below(3) }
+    if fingers.get(finger) is some((x, y)) {
+      if dice.below(2) == 0 {
+        tab.finger_up(finger: finger)
+        _ = fingers.swap_remove(finger)
+      } else {
+        to = (
+          (x + F64(dice.below(81) - 40)).clamp(1, 389),
+          (y + F64(dice.below(81) - 40)).clamp(1, 799),
+        )
+        move_finger(tab, finger, to.0, to.1)
+        fingers[finger] = to
+      }
+    } else if turns <= 6 {
+      (x, y) = places[dice.below(places.size)]
+      put_finger(tab, finger, x, y)
+      fingers[finger] = (x, y)
+    }
+  }
+}
+
+test "wherever a pinch's fingers land, move and lift, it raises no wind and moves no fence" {
+  set_time_limit(20m)
+  var dice = random.new(each(1, 2, 3))
+  tab = open_phone()
+  open_list(tab)
+  places = places_to_touch(tab)
+  wait(1s)
+  for _ in 0..12 {
+    pinch_at_random(tab, edit dice, places)
+    wait(600ms)
+    expect tab.texts(css(".weather")) == ["Storm 5: 13 m/s from the west"]
+    expect slats(tab)[1..] == ["12", "0"]
+  }
 }
