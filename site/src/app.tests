@@ -1062,3 +1062,40 @@ test "wherever a pinch's fingers land, move and lift, it raises no wind and move
     expect slats(tab)[1..] == ["12", "0"]
   }
 }
+
+test "a finger that's scrolling the list makes a pinch too, and what a lone one dragged still counts" {
+  set_time_limit(20m)
+  tab = open_phone()
+  open_list(tab)
+  put_finger(tab, 1, 100, 400)
+  move_finger(tab, 1, 139, 400)  // A tenth of the window is worth 7 m/s.
+  put_finger(tab, 2, 250, 250)
+  move_finger(tab, 1, 300, 400)
+  for finger in [1, 2] { tab.finger_up(finger: finger) }
+
+  put_finger(tab, 1, 250, 250)
+  move_finger(tab, 1, 250, 200)
+  put_finger(tab, 2, 200, 400)
+  move_finger(tab, 2, 100, 400)
+  for finger in [1, 2] { tab.finger_up(finger: finger) }
+  wait(6s)
+  expect tab.texts(css(".weather")) == ["Storm 5: 20 m/s from the west"]
+}
+
+test "a pinch lasts until its last finger is off, even if what that landed on has gone" {
+  set_time_limit(20m)
+  tab = open_phone()
+  open_list(tab)
+  put_finger(tab, 1, 250, 250)
+  put_finger(tab, 2, 200, 400)
+  tab.finger_up(finger: 2)
+  tab.press_in("Fill in", "enter")
+  tab.press("s")
+  wait(100ms)
+  expect tab.count(css(".stripes")) == 0 and slats(tab)[1] == "12"
+
+  if each(false, true) { tab.cancel_touch() } else { tab.finger_up() }
+  tab.press("s")
+  wait(100ms)
+  expect slats(tab)[1] == "18"
+}

@@ -1,6 +1,8 @@
 // What the player has chosen, and what they've asked of the world since the last frame.
+import browser
 import shading { Vec2, vec2 }
 import extra/gestures
+import ./inbox { Inbox }
 import ./world { Design, Order }
 
 // What a tap does. A drag always raises a gale.
@@ -20,16 +22,40 @@ pub var design = Design { height: 250, gap: 24 }
 // Where the mouse or the keys are pointing, as a share of the window's width.
 pub var aim: F32? = none
 
-var orders: List<Order> = []
+var inbox = Inbox()
 var pointers = gestures.Pointers.new()
 
-pub fn order(wanted: Order) {
-  @orders.push(wanted)
-  @has_played = true
-}
+// What each finger on the window landed on.
+var touched: List<Element> = []
+
+pub fn order(wanted: Order) { @inbox.add(wanted) }
 
 // The page calls this once in each frame.
-pub fn take_orders() -> List<Order> { replace(edit @orders, []) }
+pub fn take_orders() -> List<Order> {
+  orders = @inbox.take_orders()
+  if not orders.is_empty() { @has_played = true }
+  orders
+}
+
+// The field only hears its own pointers, and a finger that scrolls a list stops being a pointer.
+task hear_window {
+  window.on_touchstart(event => count_fingers(event), capture: true)
+}
+
+// The window doesn't hear a finger lift from something that has left the page, as a toast may.
+task hear_fingers_lift {
+  restart on @touched
+
+  for element in @touched {
+    element.on_touchend(event => count_fingers(event))
+    element.on_touchcancel(event => count_fingers(event))
+  }
+}
+
+fn count_fingers(event: TouchEvent) {
+  @inbox.count_fingers(event.touches.size)
+  @touched = event.touches.filter_map(finger => finger.target.as<Element>())
+}
 
 pub fn choose(chosen: Tool) { @tool = chosen }
 
