@@ -1099,3 +1099,98 @@ test "a pinch lasts until its last finger is off, even if what that landed on ha
   wait(100ms)
   expect slats(tab)[1] == "18"
 }
+
+fn hold(tab: BrowserTab, key: Str, repeats: Int) {
+  tab.key_down(key)
+  for _ in 0..repeats {
+    wait(35ms)
+    tab.key_repeat(key)
+  }
+
+  tab.key_up(key)
+  wait(50ms)
+}
+
+// Those in hand, in fences and lost.
+fn all_slats(tab: BrowserTab) -> List<Int> {
+  (stock(tab)[..1] + slats(tab)[1..]).filter_map(text => text.cut(' ').0.to_int())
+}
+
+test "a held S pulls up one fence, which U puts back, and a held A goes on aiming" {
+  set_time_limit(10m)
+  tab = open_paused()
+  if each(false, true) {
+    hold(tab, "a", 10)
+  } else {
+    for _ in 0..11 { tab.press("a") }
+  }
+
+  hold(tab, "s", 4)
+  expect latest_toast(tab) == ["4 slats back, 3 lost in the snow."]
+  expect all_slats(tab) == [16, 5, 3]
+  expect undo_by_key(tab) == ["The fence is back."] and all_slats(tab) == [12, 12, 0]
+}
+
+// The place is in pixels from the window's top left, whatever is there.
+fn click_at(tab: BrowserTab, x: F64, y: F64) {
+  tab.point_at(css("html"), x, y)
+  tab.pointer_down()
+  tab.pointer_up()
+}
+
+fn tap_at(tab: BrowserTab, x: F64, y: F64) {
+  put_finger(tab, 1, x, y)
+  tab.finger_up()
+}
+
+test "a double click pulls up one fence, which Undo puts back" {
+  set_time_limit(10m)
+  tab = open_paused()
+  for _ in 0..2 {
+    click_at(tab, 13 * 20, 300)
+    wait(150ms)
+  }
+
+  expect all_slats(tab) == [16, 5, 3] and undo_by_button(tab) == ["The fence is back."]
+}
+
+test "two clicks both count if they're a second or 4 m apart" {
+  set_time_limit(10m)
+  (first, second, gap, after) = each((13.0, 13.0, 1s, [10, 11, 3]), (20.0, 24.0, 150ms, [0, 24, 0]))
+  tab = open_paused()
+  for x in [first, second] {
+    click_at(tab, x * 20, 300)
+    wait(gap)
+  }
+
+  expect all_slats(tab) == after
+}
+
+test "a double click on Undo doesn't reach the field" {
+  set_time_limit(10m)
+  (width, height) = each((960, 600), (1280, 720))
+  tab = open_paused()
+  tab.resize(width, height)
+  wait(50ms)
+  click_at(tab, F64(width) * 13 / 48, 300)
+  wait(1s)
+  (x, y) = middle(tab.bounding_box("Undo"))
+  for _ in 0..2 {
+    click_at(tab, x, y)
+    wait(150ms)
+  }
+
+  expect all_slats(tab) == [12, 12, 0]
+}
+
+test "a double tap on an arrow slides the view to the field's end, and sets no fence" {
+  set_time_limit(10m)
+  tab = open_phone()
+  (x, y) = middle(tab.bounding_box("Look further west"))
+  for _ in 0..2 {
+    tap_at(tab, x, y)
+    wait(150ms)
+  }
+
+  expect marks_shown(tab) == ["east"] and all_slats(tab) == [12, 12, 0]
+}
