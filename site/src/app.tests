@@ -1194,3 +1194,64 @@ test "a double tap on an arrow slides the view to the field's end, and sets no f
 
   expect marks_shown(tab) == ["east"] and all_slats(tab) == [12, 12, 0]
 }
+
+// What the page shows after each key, with a cut to tell where the aim and the view have got to.
+// The keys that are marked true should repeat.
+fn screens_after_keys(are_held: Bool) -> List<Text> {
+  tab = open_paused()
+  var screens = List<Text>()
+  for (key, repeats, has_shift) in [
+    ("a", true, false), ("z", true, false), ("a", true, true), ("x", true, false),
+    ("d", true, true), ("d", true, false), ("s", false, false), ("u", false, false),
+    ("p", false, false), ("q", true, false), ("e", true, false), ("e", true, false),
+  ] {
+    if key == "u" { tab.press("s") }
+    if has_shift { tab.key_down("shift") }
+    if are_held {
+      tab.key_down(key)
+      for _ in 0..3 { tab.key_repeat(key) }
+      tab.key_up(key)
+    } else {
+      for _ in 0..(if repeats { 4 } else { 1 }) { tab.press(key) }
+    }
+
+    if has_shift { tab.key_up("shift") }
+    for probe in ["c", "s", "f"] { tab.press(probe) }
+    wait(300ms)
+    screens.push(tab.screen())
+  }
+
+  tab.close()
+  screens
+}
+
+test "a held key acts once, unless it aims, blows, zooms or slides" {
+  set_time_limit(20m)
+  pressed = screens_after_keys(false)
+  for k, screen in screens_after_keys(true) { expect (k, screen) == (k, pressed[k]) }
+}
+
+test "a tap on the field acts unless any tap came just before, within 0.4 s and 30 pixels" {
+  set_time_limit(20m)
+  has_touch = each(false, true)
+  tab = open_paused()
+  choose_fence(tab, 100, 60)
+  for key in ["c", "s", "f"] { tab.press(key) }
+  wait(1s)
+
+  // The taps fall near 20 m, on both sides of the lower edge of a cut's list.
+  list = tab.bounding_box(css(".stripes"))
+  var dice = random.new(Int(has_touch)), last = (-99, 0)
+  for _ in 0..40 {
+    (gap, x, y) = ([60ms, 390ms, 410ms][dice.below(3)], 6 * dice.below(7), 6 * dice.below(7) - 9)
+    is_too_soon = gap <= 400ms and (x - last.0).pow(2) + (y - last.1).pow(2) <= 30 * 30
+    last = (x, y)
+
+    wait(gap - 50ms)
+    before = all_slats(tab)
+    at = (F64(380 + x), (list.y + list.height).round() + F64(y))
+    if has_touch { tap_at(tab, at.0, at.1) } else { click_at(tab, at.0, at.1) }
+    wait(50ms)
+    expect (gap, last, all_slats(tab) != before) == (gap, last, y > 0 and not is_too_soon)
+  }
+}
