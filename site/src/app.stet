@@ -93,7 +93,11 @@ fn pass_input(edit world: World) {
 }
 
 view Page() {
-  <main class="dark" on.keydown={help.press_key(event)}>
+  <main
+    class="dark"
+    on.keydown={help.press_key(event)}
+    on.pointerup={controls.lift_off_field(event)}
+  >
     <canvas
       role="img"
       aria-label="Snow blows across the fields and the road of an Arctic village, under a low sun."

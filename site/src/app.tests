@@ -119,6 +119,9 @@ test "with no fence, a storm closes the road, and a truck waits until the plough
   expect plough.r > plough.b + 100
 }
 
+// A second tap in the same place has to wait this long.
+const double_tap_time = 400ms
+
 fn point_at(tab: BrowserTab, x: F64) { tab.point_at(css("canvas"), x * 20, 300) }
 
 fn tap(tab: BrowserTab, x: F64) {
@@ -149,6 +152,7 @@ test "a tap sets a fence of the chosen height and gaps, and another pulls it up"
   expect look(tab, 19.65, -3.2).r < snow.r - 25
   expect tab.is_visible("3 fences left")
 
+  wait(double_tap_time)
   tap(tab, 18.4)
   tap(tab, 31)
   expect not is_timber(look(tab, 18, top - 0.12)) and tab.is_visible("4 fences left")
@@ -204,6 +208,7 @@ test "the page says when there are too few slats, and how many a fence gives bac
   choose_fence(tab, 400, 12)
   tap_unseen(tab, 20)
   expect stock(tab)[0] == "0 slats in hand" and slats(tab) == ["0", "24", "0"]
+  wait(double_tap_time)
   tap_unseen(tab, 20)
   expect tab.is_visible("12 slats back, 0 lost in the snow.")
   tap_unseen(tab, 13)
@@ -237,6 +242,7 @@ test "U puts back the latest fence alone, and only once" {
   expect undo_by_key(tab) == ["The fence is back."]
   expect stock(tab)[0] == "10 slats in hand" and slats(tab) == ["0", "11", "3"]
   expect undo_by_key(tab) == ["There's nothing to undo."]
+  wait(double_tap_time)
   tap_unseen(tab, 20)
   expect latest_toast(tab) == ["6 slats back, 0 lost in the snow."]
 }
@@ -311,6 +317,7 @@ test "Undo is refused beside a new fence, and changes nothing" {
   tab = open_paused()
   tap_unseen(tab, 13)
   choose_fence(tab, 100, 60)
+  wait(double_tap_time)
   tap_unseen(tab, 13.5)
   expect undo_by_button(tab) == ["That's too near another fence."] and tab.is_visible("Undo")
   expect holdings(tab) == ["14 slats in hand", "4 fences left", "7", "3"]
@@ -1193,6 +1200,27 @@ test "a double tap on an arrow slides the view to the field's end, and sets no f
   }
 
   expect marks_shown(tab) == ["east"] and all_slats(tab) == [12, 12, 0]
+}
+
+test "a double click that closes a dialog or a toast sets no fence, but a click after a drag does" {
+  set_time_limit(10m)
+  tab = open_paused()
+  for (key, button) in [("?", "Back to the snow"), ("u", "Dismiss")] {
+    tab.press(key)
+    wait(1s)
+    tab.hover(button)
+    (x, y) = middle(tab.bounding_box(button))
+    tab.click(button)
+    wait(300ms)
+    click_at(tab, x, y)
+    wait(1s)
+    expect not tab.is_visible(button) and tab.count(css(".toast")) == 0
+    expect all_slats(tab) == [12, 12, 0]
+  }
+
+  drag(tab, 19, 20)
+  tap_unseen(tab, 20)
+  expect all_slats(tab) == [6, 18, 0]
 }
 
 // What the page shows after each key, with a cut to tell where the aim and the view have got to.

@@ -2,7 +2,7 @@
 import browser
 import shading { Vec2, vec2 }
 import extra/gestures
-import ./inbox { Inbox }
+import ./inbox { Inbox, Tap }
 import ./world { Design, Order }
 
 // What a tap does. A drag always raises a gale.
@@ -38,7 +38,7 @@ pub fn take_orders() -> List<Order> {
 }
 
 // The field only hears its own pointers, and a finger that scrolls a list stops being a pointer.
-task hear_window {
+task hear_fingers_land {
   window.on_touchstart(event => count_fingers(event), capture: true)
 }
 
@@ -103,13 +103,27 @@ fn move_camera(motion: gestures.Motion, event: PointerEvent) {
   order(:move_camera(anchor, F32(motion.scale), slide))
 }
 
+// A press that began on the field ends here, and any other goes on to `lift_off_field`.
 pub fn lift(event: PointerEvent) {
-  if @pointers.lift(event) { use_tool(share_of_width(event.x, event)) }
+  if @pointers.count() == 0 { return }
+  event.stop_propagation()
+  if @pointers.lift(event) {
+    @inbox.add_tap(tap_of(event), tool_order(share_of_width(event.x, event)))
+  }
 }
 
-pub fn use_tool(place: F32) {
+// A button may go at a double tap's first press, and leave the second to the field.
+pub fn lift_off_field(event: PointerEvent) {
+  if event.button == 0 { @inbox.add_tap(tap_of(event), none) }
+}
+
+fn tap_of(event: PointerEvent) -> Tap {
+  Tap { x: event.client_x, y: event.client_y, milliseconds: event.time_stamp }
+}
+
+pub fn tool_order(place: F32) -> Order {
   match @tool {
-    :fence => order(:toggle_fence(place, @design))
-    :cut => order(:cut(place))
+    :fence => :toggle_fence(place, @design)
+    :cut => :cut(place)
   }
 }

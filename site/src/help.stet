@@ -18,6 +18,9 @@ type Action =
   | pace(controls.Pace)
   | help
 
+// Whether a key that's held goes on acting.
+fn Action.repeats(self) -> Bool { self is :aim(_) | :gale(_) | :zoom(_) | :slide(_) }
+
 const commands: List<Command<Action>> = [
   Command { id: :choose(:fence), label: "Choose the fence", keys: "f" },
   Command { id: :choose(:cut), label: "Choose the cut", keys: "c" },
@@ -42,9 +45,10 @@ pub fn open() { @is_open = true }
 
 pub fn press_key(event: KeyEvent) {
   action = @listener.press(event, commands) else return
+  if event.repeat and not action.repeats() { return }
   match action {
     :aim(distance) => controls.move_aim(distance)
-    :use_tool => controls.use_tool(controls.aim else 0.5)
+    :use_tool => controls.order(controls.tool_order(controls.aim else 0.5))
     :undo => controls.order(:undo)
     :gale(distance) => controls.order(:blow(vec2(0.5, 0.5), distance))
     :zoom(scale) => controls.order(:move_camera(controls.aim else 0.5, scale, 0))
