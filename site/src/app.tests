@@ -1283,3 +1283,36 @@ test "a tap on the field acts unless any tap came just before, within 0.4 s and 
     expect (gap, last, all_slats(tab) != before) == (gap, last, y > 0 and not is_too_soon)
   }
 }
+
+// The toolbar and whatever is over it are below the ground's line, and nothing covers anything.
+fn expect_field_clear(tab: BrowserTab, width: Int, height: Int, parts: Int) {
+  low = tab.bounding_boxes(css(".toolbar, .hint, .toast, .undo"))
+  clear = low.count(part => contains(below_ground(width, height), part))
+  all = tab.bounding_boxes(css(".panel, .hint, .toast, .undo"))
+  expect (width, height, clear, are_apart(all)) == (width, height, parts, true)
+}
+
+const no_fences_left = "You have no fences left. Tap one to pull it up, or let the snow bury one."
+
+test "on a small upright phone, the hint, a toast and Undo leave the road, drift and arrows in view" {
+  set_time_limit(20m)
+  (width, height) = each((360, 640), (320, 550), (320, 568), (375, 553))
+  tab = open_window(width, height, has_touch: true)
+  wait(50ms)
+  tab.tap("Pause")
+  expect_field_clear(tab, width, height, 2)
+
+  // The window is 64 m high, and 22 m is in its middle.
+  pull_by_finger(tab, F64(width) / 2 - 9 * F64(height) / 64)
+  expect latest_toast(tab) == ["4 slats back, 3 lost in the snow."]
+  expect_field_clear(tab, width, height, 3)
+
+  choose_fence(tab, 100, 60)
+  for x in [16.0, 18, 20, 22, 24, 26] {
+    pull_by_finger(tab, F64(width) / 2 + (x - 22) * F64(height) / 64)
+  }
+
+  expect latest_toast(tab) == [no_fences_left] and tab.is_visible("6 slats in hand")
+  expect_field_clear(tab, width, height, 3)
+  expect marks_shown(tab) == ["west", "east"] and tab.bounding_box("Undo").height == 44
+}
