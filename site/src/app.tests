@@ -1316,3 +1316,44 @@ test "on a small upright phone, the hint, a toast and Undo leave the road, drift
   expect_field_clear(tab, width, height, 3)
   expect marks_shown(tab) == ["west", "east"] and tab.bounding_box("Undo").height == 44
 }
+
+// These lie on both sides of each size at which the layout changes.
+fn upright_windows() -> List<(Int, Int)> {
+  widths = [320, 344, 375, 412, 480, 544, 545, 600, 640, 641, 700, 768, 769, 1000, 1249]
+  heights = [550, 600, 640, 641, 700, 799, 800, 1024, 1300]
+  widths.flat_map(width => heights.filter(height => height >= width).map(height => (width, height)))
+}
+
+test "in any upright window, the controls are clear of the field and each other, and fit a finger" {
+  set_time_limit(40m)
+  has_touch = each(false, true)
+  tab = open_window(960, 600, has_touch: has_touch)
+  wait(50ms)
+  tab.click("Pause")
+  wait(500ms)
+  for (width, height) in upright_windows() {
+    tab.resize(width, height)
+    expect_field_clear(tab, width, height, 2)
+  }
+
+  // This brings up Undo, the longest toast, a cut's list and both edges' marks.
+  tab.resize(960, 600)
+  wait(50ms)
+  choose_fence(tab, 100, 60)
+  for x in [13.0, 18, 20, 22, 24, 26, 40] { tap_unseen(tab, x) }
+  for key in ["c", "s", "z"] { tab.press(key) }
+  wait(500ms)
+  expect latest_toast(tab) == [no_fences_left] and tab.count(css(".stripes, .edge")) == 3
+  for (width, height) in upright_windows() {
+    tab.resize(width, height)
+    expect_field_clear(tab, width, height, 3)
+    controls = tab.bounding_boxes(css(".toolbar button, .toolbar label, .stock"))
+    usable = controls.count(
+      control => contains(below_ground(width, height), control)
+        and control.width >= (if has_touch { 44 } else { 32 })
+        and control.height >= (if has_touch { 38 } else { 24 })
+    )
+    expect (width, height, usable, are_apart(controls)) == (width, height, 10, true)
+    expect tab.bounding_boxes(css("input")).all(slider => slider.width >= 70)
+  }
+}
