@@ -153,8 +153,21 @@ main { --report-width: 16.5rem; --ledger-width: 12rem; --above-toolbar: 0.5rem; 
   .stripes { top: 10.5rem; }
 }
 
+/* A short upright window has room below the ground's line for two tight rows of controls, and Undo. */
+@media (orientation: portrait) and (height < 50rem) {
+  .toolbar { inset: auto 0.25rem 0.25rem; padding: 0.2rem 0.4rem; gap: 0.1rem 0.5rem; }
+  .hint, .toast { line-height: 1.2; }
+  main { --above-toolbar: 0.25rem; }
+}
+
+/* On the narrowest of those, the sliders give way so that both stay beside the tools. */
+@media (orientation: portrait) and (height < 50rem) and (width <= 34rem) {
+  .toolbar label { flex: 1 1 4.5rem; min-width: 0; max-width: 6rem; }
+}
+
 /* A low window has room for just one row of controls and the hint, below the ground's line. */
-@media (34rem < width) and (max-height: 30rem), (34rem < width <= 48rem) and (max-height: 40rem) {
+@media (34rem < width) and (max-height: 30rem),
+  (orientation: landscape) and (34rem < width <= 48rem) and (max-height: 40rem) {
   .toolbar {
     inset: auto 0.25rem 0.25rem;
     max-width: calc(100% - 0.5rem);
@@ -175,7 +188,7 @@ main { --report-width: 16.5rem; --ledger-width: 12rem; --above-toolbar: 0.5rem; 
 }
 
 /* On the narrowest of those low windows, the tools give up their icons to make room for the stock. */
-@media (34rem < width <= 40rem) and (max-height: 40rem) {
+@media (orientation: landscape) and (34rem < width <= 40rem) and (max-height: 40rem) {
   .toolbar { gap: 0.4rem; }
   .toolbar .segmented svg { display: none; }
 }
