@@ -46,3 +46,19 @@ test "a medal waits for the winter's end, and a practice winter gets none even a
   expect Readout { ..playing, is_over: true, is_practice: true }.announcement()
     == "{opening} Practice: you calmed the storms."
 }
+
+test "in the last moments of a lull, the forecast is still of the storm that's about to come" {
+  set_time_limit(10m)
+  var winter = Winter(1)
+  for (second, name, side, next) in [
+    (70.1, "Lull", "west", "west"),
+    (72.0, "Storm 7", "west", "east"),
+    (104.6, "Lull", "east", "east"),
+    (106.0, "Storm 8", "east", "west"),
+  ] {
+    while winter.seconds < second { winter.step(1.0 / 60.0) }
+    readout = Readout.of(winter, none)
+    expect readout.weather.starts_with("{name}:") and readout.weather.ends_with(side)
+    expect readout.forecast == "The next storm is due from the {next}."
+  }
+}
