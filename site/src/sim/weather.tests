@@ -75,6 +75,19 @@ fn start_of(samples: [Sample], storm: Int) -> F64 {
   F64(samples.find_where(sample => sample.storm == storm) else panic("it never came")) / 60
 }
 
+test "with no drags, every step's forecast has the side of the next storm to be named" (seed: u32) {
+  samples = record(seed, [], 650)
+  var coming: F32? = none
+  for step in reverse 1..samples.size {
+    (earlier, later) = (samples[step - 1], samples[step])
+    if later.storm > earlier.storm { coming = later.weather.speed }
+    if step <= 600 * 60 {
+      expect (step, some(heading(earlier.weather.timetable.forecast)))
+        == (step, coming.map(heading))
+    }
+  }
+}
+
 test "nudges don't keep the storms away" {
   gap = each(20, 7)
   nudges = List.filled_by(15, k => Drag { second: 24 + k * gap, speed: 0.07 })
