@@ -1,15 +1,11 @@
 // The wind that really blows: the timetable's storms and lulls, with the player's drags on top.
 // Speeds are in meters a second, and are positive toward the east.
 import shading { clamp }
-import ./timetable { Timetable }
+import ./timetable { Timetable, eased, opening_speed, storm_begins_at, storm_ends_at }
 import ./wind { heading }
 
 pub const strongest_gale: F32 = 28
 const drag_seconds: F32 = 8
-
-// These two are well apart, so that a wavering wind counts as one storm.
-const storm_begins_at: F32 = 7
-const storm_ends_at: F32 = 4
 
 // A winter is practice once drags have opposed its storms by more than this, for longer than this.
 const calming_speed: F32 = 1
@@ -17,7 +13,7 @@ pub const calming_seconds = 10
 
 // `dragged` is the sum of the player's drags, which lasts for `drag_seconds_left`.
 pub type Weather {
-  pub readonly speed: F32 = 12,
+  pub readonly speed: F32 = opening_speed,
   pub readonly is_stormy: Bool = true,
   pub readonly timetable: Timetable,
   dragged: F32 = 0,
@@ -49,7 +45,7 @@ pub fn Weather.step(edit self, seconds: F32) -> Bool {
   @drag_seconds_left -= seconds
   if @drag_seconds_left <= 0 { @dragged = 0 }
   if @is_being_calmed() { @seconds_calmed += seconds }
-  @speed += (@goal() - @speed) * seconds * 0.9
+  @speed = eased(@speed, @goal(), seconds)
 
   was_stormy = @is_stormy
   @is_stormy = @speed.abs() > (if was_stormy { storm_ends_at } else { storm_begins_at })
