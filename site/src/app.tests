@@ -323,6 +323,18 @@ test "Undo is refused beside a new fence, and changes nothing" {
   expect holdings(tab) == ["14 slats in hand", "4 fences left", "7", "3"]
 }
 
+test "with too few slats, Undo says what putting the fence back takes" {
+  set_time_limit(10m)
+  tab = open_paused()
+  tap_unseen(tab, 13)
+  for (x, height, gap) in [(20.0, 400, 12), (24.0, 100, 60)] {
+    choose_fence(tab, height, gap)
+    tap_unseen(tab, x)
+  }
+
+  expect undo_by_key(tab) == ["Putting it back takes 4 slats, and you have 2."]
+}
+
 // `x` is in pixels.
 fn pull_by_finger(tab: BrowserTab, x: F64) {
   tab.finger_down(css("canvas"), x, 200)

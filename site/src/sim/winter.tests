@@ -371,3 +371,13 @@ test "a finished winter takes no fence back" {
   expect not winter.has_pull_to_undo()
   expect_no_undo(edit winter, "The winter is over.")
 }
+
+test "an undo that needs one more slat says so in the singular" {
+  set_time_limit(10m)
+  var winter = Winter(1)
+  pass(edit winter, 159)
+  expect winter.pull_up_fence(13)?.back == 1
+  winter.set_fence(winter.plan_fence(40, 2.5, 0))
+  winter.set_fence(winter.plan_fence(44, 1.5, 0.24))
+  expect_no_undo(edit winter, "Putting it back takes 1 slat, and you have 0.")
+}
