@@ -381,3 +381,21 @@ test "an undo that needs one more slat says so in the singular" {
   winter.set_fence(winter.plan_fence(44, 1.5, 0.24))
   expect_no_undo(edit winter, "Putting it back takes 1 slat, and you have 0.")
 }
+
+test "however many slats an undo is short of, it names just what it would take" {
+  set_time_limit(5m)
+  var winter = Winter(1)
+  winter.set_fence(winter.plan_fence(20, 4, 0.12))
+  level_snow(edit winter, 20, 30 + 72 * each(0..12))
+  expect winter.pull_up_fence(20) is not none
+  var undone = copy winter
+  undone.undo_pull()
+  taken = winter.slats_in_hand - undone.slats_in_hand
+  noun = if taken == 1 { "slat" } else { "slats" }
+
+  for in_hand in reverse 0..taken {
+    winter.slats_lost += winter.slats_in_hand - in_hand
+    winter.slats_in_hand = in_hand
+    expect_no_undo(edit winter, "Putting it back takes {taken} {noun}, and you have {in_hand}.")
+  }
+}
