@@ -38,6 +38,7 @@ pub type Refusal =
   | too_few_slats(needed: Size, in_hand: Size)
   | nothing_to_undo
   | none_left_to_undo
+  | too_few_to_undo(needed: Size, in_hand: Size)
 
 pub fn Refusal.reason(self) -> Text {
   match self {
@@ -51,6 +52,8 @@ pub fn Refusal.reason(self) -> Text {
     :nothing_to_undo => "There's nothing to undo."
     // This doesn't suggest pulling one up, which would end the chance to undo.
     :none_left_to_undo => "You have no fences left, so that one can't go back."
+    :too_few_to_undo(needed, in_hand) =>
+      "Putting it back takes {needed.with_noun("slat", "slats")}, and you have {in_hand}."
   }
 }
 
@@ -348,7 +351,10 @@ fn Winter.refusal_to_undo(self, pull: Pull) -> Refusal? {
   has_played_on = has_built or @seconds > pull.seconds
   if has_played_on and @standing_fence_near(pull.fence.x) is not none { return :too_close }
   if has_built and @is_standing(pull.fence) and @fences_left() == 0 { return :none_left_to_undo }
-  if pull.salvage.back > @slats_in_hand { return :too_few_slats(pull.salvage.back, @slats_in_hand) }
+  if pull.salvage.back > @slats_in_hand {
+    return :too_few_to_undo(pull.salvage.back, @slats_in_hand)
+  }
+
   none
 }
 

@@ -308,7 +308,7 @@ test "an undo is refused while its slats are spent, and works once a truck has m
   pass(edit winter, 36)
   expect winter.pull_up_fence(13) == Salvage { back: 2, lost: 5 }
   winter.set_fence(winter.plan_fence(44, 3, 0))
-  expect_no_undo(edit winter, "That fence takes 2 slats, and you have 1.")
+  expect_no_undo(edit winter, "Putting it back takes 2 slats, and you have 1.")
   pass(edit winter, 8)
   winter.undo_pull()
   expect slats(winter) == (0, 25, 0, 1)
