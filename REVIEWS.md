@@ -1,5 +1,7 @@
 # Reviews
 
+Since these were written, the first review's bugs 1, 2 and 6 and the second's 1 and 2 have been fixed. The owner has answered all ten questions, and README.md gives the answers as rules. The other seven bugs are still open.
+
 ## 2027-01-08, at 82c229f
 
 **Tried on the page,** in Chromium with a software GPU: doing things twice, held keys, keys in dialogs and on sliders, a drag that ends over the toolbar, pinches, losing the GPU, a reload, and a dozen window sizes. Through 250 random taps, undos and gales, the flakes and slats always added up, and the road was closed exactly when over its limit.

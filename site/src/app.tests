@@ -1369,3 +1369,19 @@ test "in any upright window, the controls are clear of the field and each other,
     expect tab.bounding_boxes(css("input")).all(slider => slider.width >= 70)
   }
 }
+
+test "a tap on the report or the counts reaches the field, and the help doesn't stop the clock" {
+  set_time_limit(10m)
+  tab = open_phone()
+  tap_at(tab, 82, 24)
+  wait(100ms)
+  expect latest_toast(tab) == ["4 slats back, 3 lost in the snow."]
+  tap_at(tab, 310, 40)
+  wait(100ms)
+  expect latest_toast(tab) == ["The plough needs the road and its verges clear."]
+
+  tab.tap("Help")
+  wait(2s)
+  tab.tap("Back to the snow")
+  expect tab.texts(role(:timer)) == ["9:58 left"]
+}
