@@ -63,4 +63,9 @@ pub fn Inbox.add_tap(edit self, tap: Tap, order: Order?) {
   if not (is_double and wanted is :toggle_fence(_, _)) { @add(wanted) }
 }
 
-pub fn Inbox.take_orders(edit self) -> List<Order> { replace(edit @orders, []) }
+pub fn Inbox.take_orders(edit self) -> List<Order> {
+  claim identical(result, old @orders) and @orders.is_empty()
+  claim identical(self, Inbox { ..old self, orders: @orders })
+
+  replace(edit @orders, [])
+}
