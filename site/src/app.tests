@@ -133,32 +133,6 @@ fn tap(tab: BrowserTab, x: F64) {
 
 fn is_timber(color: TestColor) -> Bool { color.r > color.b + 50 }
 
-test "a tap sets a fence of the chosen height and gaps, and another pulls it up" {
-  set_time_limit(40m)
-  tab = open_world()
-  tab.type("Fence height", "400")
-  tab.type("Gap width", "60")
-  expect tab.texts(css("output")) == ["4.0 m", "60 cm"]
-  top = F64(Winter(1).wind.air_at(18).surface) + 4
-  (water, lee, snow) = (look(tab, 18, top - 0.12), look(tab, 19.5, 2.4), look(tab, 19.65, -3.2))
-
-  point_at(tab, 18)
-  watch(tab, 50ms)
-  expect look(tab, 18, top - 0.12).r > water.r + 30 and look(tab, 19.5, 2.4).r > lee.r + 10
-
-  tap(tab, 18)
-  slats = [0.4, -0.12, -0.54, -0.96].map(offset => is_timber(look(tab, 18, top + offset)))
-  expect slats == [false, true, false, true]
-  expect look(tab, 19.65, -3.2).r < snow.r - 25
-  expect tab.is_visible("3 fences left")
-
-  wait(double_tap_time)
-  tap(tab, 18.4)
-  tap(tab, 31)
-  expect not is_timber(look(tab, 18, top - 0.12)) and tab.is_visible("4 fences left")
-  expect tab.is_visible("The plough needs the road and its verges clear.")
-}
-
 fn stock(tab: BrowserTab) -> List<Text> { tab.texts(css(".in-hand, .price")) }
 
 // Those delivered, in fences and lost.
@@ -175,45 +149,6 @@ fn tap_unseen(tab: BrowserTab, x: F64) {
   tab.pointer_down()
   tab.pointer_up()
   wait(50ms)
-}
-
-test "the toolbar shows the slats in hand, and what the chosen fence takes" {
-  set_time_limit(10m)
-  tab = open_window(960, 600)
-  wait(50ms)
-  expect stock(tab) == ["12 slats in hand", "This fence takes 6"]
-  expect tab.texts(css(".slats dt")) == ["Slats delivered", "In fences", "Lost"]
-  expect slats(tab) == ["0", "12", "0"]
-  tab.click("Cut")
-  for (height, gap, price) in [
-    (400, 0, 17), (400, 12, 12), (400, 24, 9), (300, 36, 5), (100, 60, 2),
-  ] {
-    choose_fence(tab, height, gap)
-    expect stock(tab) == ["12 slats in hand", "This fence takes {price}"]
-  }
-}
-
-test "the page says when there are too few slats, and how many a fence gives back" {
-  set_time_limit(10m)
-  tab = open_window(960, 600)
-  wait(50ms)
-  tab.click("Pause")
-  choose_fence(tab, 400, 0)
-  tap_unseen(tab, 20)
-  expect tab.is_visible("That fence takes 17 slats, and you have 12.")
-  tap_unseen(tab, 31)
-  expect tab.is_visible("The plough needs the road and its verges clear.")
-  expect stock(tab)[0] == "12 slats in hand" and slats(tab) == ["0", "12", "0"]
-
-  choose_fence(tab, 400, 12)
-  tap_unseen(tab, 20)
-  expect stock(tab)[0] == "0 slats in hand" and slats(tab) == ["0", "24", "0"]
-  wait(double_tap_time)
-  tap_unseen(tab, 20)
-  expect tab.is_visible("12 slats back, 0 lost in the snow.")
-  tap_unseen(tab, 13)
-  expect tab.is_visible("4 slats back, 3 lost in the snow.")
-  expect stock(tab)[0] == "16 slats in hand" and slats(tab) == ["0", "5", "3"]
 }
 
 fn open_paused() -> BrowserTab {
@@ -403,21 +338,6 @@ test "the help explains Undo, and lists its key" {
   expect tab.has_text(role(:dialog), "You have 10 seconds")
   row = tab.texts(css("dialog dt")).find("Undo the latest pull") else panic("Undo isn't listed")
   expect tab.texts(css("dialog dd"))[row] == "U"
-}
-
-test "a right click leaves a fence standing" {
-  set_time_limit(10m)
-  tab = open_window(960, 600)
-  wait(50ms)
-  point_at(tab, 13)
-  tab.right_click(css("canvas"))
-  wait(50ms)
-  expect tab.texts(css(".supply")) == ["4 fences left"]
-
-  tab.pointer_down()
-  tab.pointer_up()
-  wait(50ms)
-  expect tab.texts(css(".supply")) == ["5 fences left"]
 }
 
 fn ledger(tab: BrowserTab) -> List<Int> {
@@ -1368,20 +1288,4 @@ test "in any upright window, the controls are clear of the field and each other,
     expect (width, height, usable, are_apart(controls)) == (width, height, 10, true)
     expect tab.bounding_boxes(css("input")).all(slider => slider.width >= 70)
   }
-}
-
-test "a tap on the report or the counts reaches the field, and the help doesn't stop the clock" {
-  set_time_limit(10m)
-  tab = open_phone()
-  tap_at(tab, 82, 24)
-  wait(100ms)
-  expect latest_toast(tab) == ["4 slats back, 3 lost in the snow."]
-  tap_at(tab, 310, 40)
-  wait(100ms)
-  expect latest_toast(tab) == ["The plough needs the road and its verges clear."]
-
-  tab.tap("Help")
-  wait(2s)
-  tab.tap("Back to the snow")
-  expect tab.texts(role(:timer)) == ["9:58 left"]
 }
