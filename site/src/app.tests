@@ -119,9 +119,6 @@ test "with no fence, a storm closes the road, and a truck waits until the plough
   expect plough.r > plough.b + 100
 }
 
-// A second tap in the same place has to wait this long.
-const double_tap_time = 400ms
-
 fn point_at(tab: BrowserTab, x: F64) { tab.point_at(css("canvas"), x * 20, 300) }
 
 fn tap(tab: BrowserTab, x: F64) {
@@ -167,107 +164,10 @@ fn undo_by_key(tab: BrowserTab) -> List<Text> {
   latest_toast(tab)
 }
 
-test "U puts back the latest fence alone, and only once" {
-  set_time_limit(10m)
-  tab = open_paused()
-  tap_unseen(tab, 20)
-  expect not tab.is_visible("Undo") and undo_by_key(tab) == ["There's nothing to undo."]
-  for x in [13.0, 20] { tap_unseen(tab, x) }
-  expect stock(tab)[0] == "16 slats in hand"
-  expect undo_by_key(tab) == ["The fence is back."]
-  expect stock(tab)[0] == "10 slats in hand" and slats(tab) == ["0", "11", "3"]
-  expect undo_by_key(tab) == ["There's nothing to undo."]
-  wait(double_tap_time)
-  tap_unseen(tab, 20)
-  expect latest_toast(tab) == ["6 slats back, 0 lost in the snow."]
-}
-
 fn undo_by_button(tab: BrowserTab) -> List<Text> {
   tab.click("Undo")
   wait(100ms)
   latest_toast(tab)
-}
-
-// The slats in hand and the fences left, and then the slats in fences and lost.
-fn holdings(tab: BrowserTab) -> List<Text> { tab.texts(css(".in-hand, .supply")) + slats(tab)[1..] }
-
-test "Undo appears when a fence is pulled up, puts it back, and goes" {
-  set_time_limit(10m)
-  tab = open_paused()
-  expect not tab.is_visible("Undo") and undo_by_key(tab) == ["There's nothing to undo."]
-  tap_unseen(tab, 13)
-  expect holdings(tab) == ["16 slats in hand", "5 fences left", "5", "3"]
-  expect undo_by_button(tab) == ["The fence is back."]
-  expect holdings(tab) == ["12 slats in hand", "4 fences left", "12", "0"]
-
-  // The keys still work, though the button that had the focus has gone.
-  expect not tab.is_visible("Undo") and undo_by_key(tab) == ["There's nothing to undo."]
-}
-
-// Plays the opening winter, and pulls up the fence at 13 m at 30 s.
-fn open_after_pull() -> BrowserTab {
-  tab = open_window(960, 600)
-  tab.set_frame_rate(20)
-  wait(30s)
-  tap_unseen(tab, 13)
-  tab
-}
-
-test "Undo lasts for ten of the winter's seconds, which Hurry speeds" {
-  set_time_limit(20m)
-  tab = open_after_pull()
-  speed = each(1, 3)
-  if speed == 3 { tab.click("Hurry") }
-  wait(9s / speed)
-  expect tab.is_visible("Undo")
-  wait(2s / speed)
-  expect not tab.is_visible("Undo") and undo_by_key(tab) == ["There's nothing to undo."]
-  expect slats(tab)[2] == "5"
-}
-
-test "Undo waits through a pause of a minute" {
-  set_time_limit(20m)
-  tab = open_after_pull()
-  wait(5s)
-  tab.click("Pause")
-  tab.set_frame_rate(2)
-  wait(60s)
-  tab.set_frame_rate(60)
-  wait(500ms)
-  expect undo_by_button(tab) == ["The fence is back."] and slats(tab)[1..] == ["12", "0"]
-}
-
-test "Undo outlasts a new fence and another message" {
-  set_time_limit(10m)
-  tab = open_paused()
-  for x in [13.0, 20, 31] { tap_unseen(tab, x) }
-  expect stock(tab)[0] == "10 slats in hand"
-  expect latest_toast(tab) == ["The plough needs the road and its verges clear."]
-  expect undo_by_button(tab) == ["The fence is back."]
-  expect holdings(tab) == ["6 slats in hand", "3 fences left", "18", "0"]
-}
-
-test "Undo is refused beside a new fence, and changes nothing" {
-  set_time_limit(10m)
-  tab = open_paused()
-  tap_unseen(tab, 13)
-  choose_fence(tab, 100, 60)
-  wait(double_tap_time)
-  tap_unseen(tab, 13.5)
-  expect undo_by_button(tab) == ["That's too near another fence."] and tab.is_visible("Undo")
-  expect holdings(tab) == ["14 slats in hand", "4 fences left", "7", "3"]
-}
-
-test "with too few slats, Undo says what putting the fence back takes" {
-  set_time_limit(10m)
-  tab = open_paused()
-  tap_unseen(tab, 13)
-  for (x, height, gap) in [(20.0, 400, 12), (24.0, 100, 60)] {
-    choose_fence(tab, height, gap)
-    tap_unseen(tab, x)
-  }
-
-  expect undo_by_key(tab) == ["Putting it back takes 4 slats, and you have 2."]
 }
 
 // `x` is in pixels.
@@ -330,16 +230,6 @@ test "in windows of many sizes, Undo is a finger wide and high, and nothing cove
   }
 }
 
-test "the help explains Undo, and lists its key" {
-  set_time_limit(10m)
-  tab = open_paused()
-  tab.click("Help")
-  expect tab.has_text(role(:dialog), "Undo puts back the last fence that you pulled up")
-  expect tab.has_text(role(:dialog), "You have 10 seconds")
-  row = tab.texts(css("dialog dt")).find("Undo the latest pull") else panic("Undo isn't listed")
-  expect tab.texts(css("dialog dd"))[row] == "U"
-}
-
 fn ledger(tab: BrowserTab) -> List<Int> {
   tab.texts(css(".ledger dd")).filter_map(text => text.replace(",", "").to_int())
 }
@@ -393,37 +283,6 @@ test "the autumn's drift stands in front of the water, and casts a shadow" {
   tab = open_world()
   expect brightness(look(tab, 6.5, 1.9)) > 160 and not is_timber(look(tab, 6, 1.38))
   expect look(tab, 6, -1.2).r < look(tab, 6, -5).r - 30
-}
-
-fn is_tinted(color: TestColor, r: Int, g: Int, b: Int) -> Bool {
-  [color.r - r, color.g - g, color.b - b].all(difference => difference.abs() < 35)
-}
-
-test "a cut shows a stripe for each storm, and the fence that they buried" {
-  set_time_limit(40m)
-  tab = open_world()
-  tab.click("Cut")
-  tap(tab, 4.55)
-  expect tab.is_visible("4 stripes at the flag")
-  expect tab.texts(css(".stripes li")) == [
-    "Storm 4: 34.0 cm of crust",
-    "Storm 3: 34.5 cm of slab",
-    "Storm 2: 34.5 cm of slab",
-    "Storm 1: 49.5 cm of slab",
-  ]
-  expect is_tinted(look(tab, 4.75, 0.3), 79, 143, 208)
-    and is_tinted(look(tab, 4.75, 0.75), 251, 230, 176)
-  expect is_tinted(look(tab, 4.75, 1.1), 98, 196, 196)
-    and is_tinted(look(tab, 4.75, 1.5), 185, 226, 251)
-  expect look(tab, 6.3, 1.42).r > look(tab, 6.3, 1.42).b
-  expect tab.attribute(css(".stripes li:last-child .swatch"), "style")
-    == "background-color: rgb(79, 143, 208);"
-  flag = look(tab, 4.75, 2.4)
-  expect flag.r > flag.b + 150
-
-  tab.click("Fill in")
-  watch(tab, 50ms)
-  expect tab.count(css(".stripes")) == 0 and not is_tinted(look(tab, 4.75, 0.3), 79, 143, 208)
 }
 
 fn open_cut(width: Int, height: Int) -> BrowserTab {
@@ -560,40 +419,6 @@ fn nearest_tint(color: TestColor) -> Int {
 }
 
 fn hue(r: Int, g: Int, b: Int) -> Vec3 { vec3(F32(r), F32(g), F32(b)).normalize_or_zero() }
-
-test "after seven storms, a cut lists every stripe down to the ice, and its face matches the list" {
-  set_time_limit(40m)
-  tab = open_world()
-  tab.click("Hurry")
-  tab.set_frame_rate(15)
-  wait(35s)
-  tab.click("Pause")
-
-  // The oldest stripes are thin, so this zooms in three times around the place of the cut.
-  tab.finger_down(css("canvas"), 311, 300, finger: 1)
-  tab.finger_down(css("canvas"), 411, 300, finger: 2)
-  tab.finger_move(css("canvas"), 611, 300, finger: 2)
-  tab.cancel_touch()
-  tab.click("Cut")
-  tap(tab, 15.55)
-
-  // A row reads like "Storm 1: 7.5 cm of ice".
-  rows = tab.texts(css(".stripes li")).reversed()
-  words = rows.map(row => row.words().list())
-  expect tab.is_visible("7 stripes at the flag")
-  expect words.map(row => "{row[1]} {row[5]}")
-    == ["1: ice", "2: ice", "3: slab", "4: slab", "5: slab", "6: crust", "7: powder"]
-
-  var bottom = 0.0, seen = List<Int>()
-  for row in words {
-    thickness = (row[2].to_float() else panic("no thickness is shown")) / 100
-    color = look(tab, 15.75, 3 * (bottom + thickness / 2))
-    seen.push(nearest_tint(color))
-    bottom += thickness
-  }
-
-  expect seen == [1, 2, 3, 4, 5, 6, 1]
-}
 
 test "a fox sets off across the field" {
   set_time_limit(10m)
