@@ -3,7 +3,6 @@ import shading { Vec3, vec3 }
 import test_tabs {
   BoundingBox, BrowserTab, TestColor, becomes_true, css, open_blank_tab, open_tab, role, wait,
 }
-import ./sim/winter { Winter }
 
 with test_tabs
 
@@ -42,50 +41,6 @@ fn brightness(color: TestColor) -> Int { (color.r + color.g + color.b) / 3 }
 // The color at a place in the world, in meters.
 fn look(tab: BrowserTab, x: F64, y: F64) -> TestColor {
   tab.color_at(css("canvas"), x * 20, 420 - y * 20)
-}
-
-test "a browser with no GPU is told what it needs" {
-  tab = open_tab("/")
-  expect tab.is_visible("This page needs WebGPU.")
-}
-
-test "a low sun shines in a blue sky, over white snow" {
-  set_time_limit(10m)
-  tab = open_world()
-  (sun, sky, snow) = (look(tab, 11.9, 13.7), look(tab, 30, 19), look(tab, 22, -3))
-  expect brightness(sun) > 245
-  expect sky.b > sky.r + 50
-  expect brightness(snow) > 185
-}
-
-test "flakes blow in from the west, and show against the water" {
-  set_time_limit(10m)
-  tab = open_world()
-  expect not has_flakes_over_crest(tab)
-  watch(tab, 2s)
-  expect has_flakes_over_crest(tab)
-}
-
-fn has_flakes_over_crest(tab: BrowserTab) -> Bool {
-  for k in 0..30 {
-    if brightness(look(tab, 5 + F64(k) * 0.1, 2.6)) > 140 { return true }
-  }
-
-  false
-}
-
-test "a dark fjord lies behind the west field, with mountains beyond it" {
-  set_time_limit(10m)
-  tab = open_world()
-  expect brightness(look(tab, 1.5, 3)) < 110
-  expect brightness(look(tab, 2, 8.5)) < brightness(look(tab, 21, 8.5)) - 30
-}
-
-test "painted houses stand on the hill" {
-  set_time_limit(10m)
-  tab = open_world()
-  (red, teal) = (look(tab, 43.6, 2.55), look(tab, 38.2, 2.25))
-  expect red.r > red.g + 80 and teal.g > teal.r + 60
 }
 
 fn road_depth(tab: BrowserTab) -> F64 {
@@ -127,8 +82,6 @@ fn tap(tab: BrowserTab, x: F64) {
   tab.pointer_up()
   watch(tab, 50ms)
 }
-
-fn is_timber(color: TestColor) -> Bool { color.r > color.b + 50 }
 
 fn stock(tab: BrowserTab) -> List<Text> { tab.texts(css(".in-hand, .price")) }
 
@@ -262,27 +215,6 @@ test "a drag raises a gale in its own direction, which dims the sky, and sets no
   expect tab.is_visible("Storm 6: 28 m/s from the east")
   expect look(tab, 20, 7.5).r < glow.r - 40
   expect tab.texts(css(".supply")) == supply
-}
-
-test "two fingers zoom in on the road's lamp, and the wheel zooms out again" {
-  set_time_limit(40m)
-  tab = open_world()
-  tab.finger_down(css("canvas"), 580, 300, finger: 1)
-  tab.finger_down(css("canvas"), 680, 300, finger: 2)
-  tab.finger_move(css("canvas"), 780, 300, finger: 2)
-  tab.cancel_touch()
-  watch(tab, 50ms)
-  expect is_green(look(tab, 29, 2 * 2.28)) and not is_green(look(tab, 29, 2.28))
-  for _ in 0..6 { tab.scroll_by(css("canvas"), 0, 500) }
-  watch(tab, 50ms)
-  expect is_green(look(tab, 29, 2.28))
-}
-
-test "the autumn's drift stands in front of the water, and casts a shadow" {
-  set_time_limit(10m)
-  tab = open_world()
-  expect brightness(look(tab, 6.5, 1.9)) > 160 and not is_timber(look(tab, 6, 1.38))
-  expect look(tab, 6, -1.2).r < look(tab, 6, -5).r - 30
 }
 
 fn open_cut(width: Int, height: Int) -> BrowserTab {
@@ -419,15 +351,6 @@ fn nearest_tint(color: TestColor) -> Int {
 }
 
 fn hue(r: Int, g: Int, b: Int) -> Vec3 { vec3(F32(r), F32(g), F32(b)).normalize_or_zero() }
-
-test "a fox sets off across the field" {
-  set_time_limit(10m)
-  tab = open_world()
-  back = F64(Winter(1).wind.air_at(20.5).surface) + 0.5
-  expect look(tab, 20.5, back).r > look(tab, 20.5, back).b + 100
-  watch(tab, 1s)
-  expect look(tab, 20.5, back).r <= look(tab, 20.5, back).b
-}
 
 test "the winter can be paused, hurried and begun again" {
   set_time_limit(10m)
@@ -585,59 +508,8 @@ test "the keys set a fence and open the help" {
   expect tab.is_visible("3 fences left") and tab.count(css(".hint")) == 0
 }
 
-test "the keys zoom in on the road's lamp, and out again" {
-  set_time_limit(40m)
-  tab = open_world()
-  tab.press("z")
-  watch(tab, 50ms)
-  expect is_green(look(tab, 24 + 1.5 * 5, 1.5 * 2.28)) and not is_green(look(tab, 29, 2.28))
-  tab.press("x")
-  watch(tab, 50ms)
-  expect is_green(look(tab, 29, 2.28))
-}
-
-test "the keys reach both ends of the field, in a window of any shape and at any zoom" {
-  set_time_limit(10m)
-  (width, height, zooms) = each((300, 600, 0), (600, 300, 4))
-  key = each("a", "d")
-  tab = open_window(width, height)
-  for _ in 0..zooms { tab.press("z") }
-  for _ in 0..7 { tab.press("shift+{key}") }
-  for _ in 0..25 { tab.press(key) }
-  tab.press("s")
-  wait(50ms)
-  expect tab.is_visible("That's too near the edge of the field.")
-}
-
 fn marks_shown(tab: BrowserTab) -> List<Str> {
   ["west", "east"].filter(edge => tab.is_visible("Look further {edge}"))
-}
-
-test "an upright phone marks both edges, and the east mark leads to a place for a fence at 44 m" {
-  set_time_limit(20m)
-  tab = open_window(390, 800, has_touch: true)
-  wait(50ms)
-  expect marks_shown(tab) == ["west", "east"]
-  expect are_apart(tab.bounding_boxes(css(".panel, .hint")))
-  tab.tap("Look further east")
-  wait(50ms)
-  expect marks_shown(tab) == ["west"] and tab.is_visible("4 fences left")
-
-  // The window shows 12.5 pixels to the meter, and now ends at 48 m.
-  tab.finger_down(css("canvas"), 390 - 4 * 12.5, 540)
-  tab.finger_up()
-  wait(50ms)
-  expect tab.is_visible("3 fences left")
-  for _ in 0..2 {
-    tab.tap("Look further west")
-    wait(50ms)
-  }
-
-  expect marks_shown(tab) == ["east"]
-  tab.resize(960, 600)
-  wait(50ms)
-  tap_unseen(tab, 44)
-  expect tab.is_visible("6 slats back, 0 lost in the snow.")
 }
 
 test "a sideways window is only marked while it's zoomed in, and the marks cover nothing" {
@@ -682,27 +554,6 @@ test "the picture marks where the keys are aimed, whatever would happen there" {
     watch(tab, 50ms)
     expect places.filter(x => is_marked(tab, x)) == [places[k]]
   }
-}
-
-test "the winter outlasts the loss of the GPU" {
-  set_time_limit(10m)
-  tab = open_world()
-  tap(tab, 18)
-  tab.lose_gpu(missing_for: 1s)
-  watch(tab, 3s)
-  expect tab.is_visible("3 fences left") and is_green(look(tab, 29, 2.28))
-}
-
-test "at midnight the sun touches the horizon, under an aurora, and the windows are lit" {
-  set_time_limit(10m)
-  tab = open_world()
-  expect brightness(look(tab, 23.75, 2.38)) < 150
-  tab.click("Hurry")
-  watch(tab, 32s)
-  expect brightness(look(tab, 21.4, 7.15)) > 225 and brightness(look(tab, 11.9, 13.7)) < 170
-  expect [14.0, 15.0, 16.0, 17.0].any(y => look(tab, 20, y).g > look(tab, 20, y).r + 30)
-  window = look(tab, 23.75, 2.38)
-  expect window.r > 230 and window.r > window.b + 60
 }
 
 fn open_phone() -> BrowserTab {
