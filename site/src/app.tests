@@ -1,4 +1,3 @@
-import random
 import shading { Vec3, vec3 }
 import test_tabs {
   BoundingBox, BrowserTab, TestColor, becomes_true, css, open_blank_tab, open_tab, role, wait,
@@ -101,24 +100,11 @@ fn tap_unseen(tab: BrowserTab, x: F64) {
   wait(50ms)
 }
 
-fn open_paused() -> BrowserTab {
-  tab = open_window(960, 600)
-  wait(50ms)
-  tab.click("Pause")
-  tab
-}
-
 fn latest_toast(tab: BrowserTab) -> List<Text> { tab.texts(css(".toast > :first-child")) }
 
 // Presses U, and returns what the page says.
 fn undo_by_key(tab: BrowserTab) -> List<Text> {
   tab.press("u")
-  wait(100ms)
-  latest_toast(tab)
-}
-
-fn undo_by_button(tab: BrowserTab) -> List<Text> {
-  tab.click("Undo")
   wait(100ms)
   latest_toast(tab)
 }
@@ -498,16 +484,6 @@ test "the hint names what gold takes, and the help explains slats, medals and pr
   }
 }
 
-test "the keys set a fence and open the help" {
-  set_time_limit(10m)
-  tab = open_world()
-  expect tab.count(css(".hint")) == 1
-  for key in ["a", "a", "s", "?"] { tab.press(key) }
-  wait(50ms)
-  tab.click("Back to the snow")
-  expect tab.is_visible("3 fences left") and tab.count(css(".hint")) == 0
-}
-
 fn marks_shown(tab: BrowserTab) -> List<Str> {
   ["west", "east"].filter(edge => tab.is_visible("Look further {edge}"))
 }
@@ -535,361 +511,6 @@ test "a sideways window is only marked while it's zoomed in, and the marks cover
   tab.press("x")
   wait(50ms)
   expect marks_shown(tab).is_empty()
-}
-
-fn is_marked(tab: BrowserTab, x: F64) -> Bool { look(tab, x, -0.5).r > look(tab, x, -0.5).b + 150 }
-
-test "the picture marks where the keys are aimed, whatever would happen there" {
-  set_time_limit(40m)
-  tab = open_window(960, 600)
-  for key in ["c", "a"] { tab.press(key) }
-  watch(tab, 50ms)
-  expect is_marked(tab, 23.04)
-
-  // A fence would be refused at the first, set at the second and pulled up at the third.
-  places = [27.84, 20.16, 13.44]
-  tab.press("f")
-  for k, (key, presses) in [("d", 5), ("a", 8), ("a", 7)] {
-    for _ in 0..presses { tab.press(key) }
-    watch(tab, 50ms)
-    expect places.filter(x => is_marked(tab, x)) == [places[k]]
-  }
-}
-
-fn open_phone() -> BrowserTab {
-  tab = open_window(390, 800, has_touch: true)
-  tab.set_frame_rate(20)
-  wait(50ms)
-  tab
-}
-
-// A finger's place is in pixels from the window's top left, whatever is there.
-fn put_finger(tab: BrowserTab, finger: Int, x: F64, y: F64) {
-  tab.finger_down(css("html"), x, y, finger: finger)
-}
-
-fn move_finger(tab: BrowserTab, finger: Int, x: F64, y: F64) {
-  tab.finger_move(css("html"), x, y, finger: finger)
-}
-
-// Opens a cut's list, which is at (250, 250), and chooses the fence again.
-fn open_list(tab: BrowserTab) {
-  tab.tap("Cut")
-  put_finger(tab, 1, 60, 500)
-  tab.finger_up()
-  tab.tap("Fence")
-  wait(100ms)
-  expect tab.bounding_box(css(".stripes ol"))
-    .overlaps(BoundingBox { x: 250, y: 250, width: 1, height: 1 })
-}
-
-fn expect_first_storm_untouched(tab: BrowserTab) {
-  expect becomes_true(7s, () => tab.texts(role(:timer)) == ["9:48 left"])
-  expect tab.texts(css(".weather")) == ["Storm 5: 13 m/s from the west"]
-  expect not tab.has_text(css(".report"), "Practice") and slats(tab)[1..] == ["12", "0"]
-}
-
-test "a pinch with one finger on a cut's list raises no wind" {
-  set_time_limit(20m)
-  tab = open_phone()
-  open_list(tab)
-  on_list = (1, 250.0, 250.0)
-  on_field = (2, 200.0, 400.0)
-  fingers = each([on_list, on_field], [on_field, on_list])
-  for pause in [6s, 0s] {
-    for (finger, x, y) in fingers { put_finger(tab, finger, x, y) }
-    move_finger(tab, 1, 280, 220)
-    move_finger(tab, 2, 140, 460)
-    for finger in [1, 2] { tab.finger_up(finger: finger) }
-    wait(pause)
-  }
-
-  expect_first_storm_untouched(tab)
-}
-
-test "a finger that slips as a pinch ends raises no wind, but the next drag does" {
-  set_time_limit(20m)
-  tab = open_phone()
-  for pause in [6s, 0s] {
-    put_finger(tab, 1, 240, 350)
-    put_finger(tab, 2, 160, 400)
-    move_finger(tab, 2, 130, 400)
-    tab.finger_up(finger: 1)
-    move_finger(tab, 2, 124, 400)
-    tab.finger_up(finger: 2)
-    wait(pause)
-  }
-
-  expect_first_storm_untouched(tab)
-  put_finger(tab, 1, 100, 400)
-  move_finger(tab, 1, 300, 400)
-  tab.finger_up()
-  wait(3.9s)
-  expect tab.texts(css(".weather")) == ["Storm 5: 28 m/s from the west"]
-}
-
-// The sky, the fence at 13 m, two free places, and each kind of thing that lies over the field.
-fn places_to_touch(tab: BrowserTab) -> List<(F64, F64)> {
-  parts =
-    tab.bounding_boxes(css(".report, .stripes ol, .edge-west, label:first-of-type input, .stock"))
-  [(300.0, 400.0), (82.0, 540.0), (170.0, 540.0), (220.0, 500.0)] + parts.map(middle)
-}
-
-fn middle(box: BoundingBox) -> (F64, F64) { (box.x + box.width / 2, box.y + box.height / 2) }
-
-// Two fingers come down. Then up to three come, move and go in any order, until all have lifted.
-fn pinch_at_random(tab: BrowserTab, edit dice: random.Rng, places: [(F64, F64)]) {
-  var fingers = Map<Int, (F64, F64)>(), turns = 0
-  while turns < 2 or fingers.size > 0 {
-    turns += 1
-    finger = if turns <= 2 { turns } else { 1 + dice.below(3) }
-    if fingers.get(finger) is some((x, y)) {
-      if dice.below(2) == 0 {
-        tab.finger_up(finger: finger)
-        _ = fingers.swap_remove(finger)
-      } else {
-        to = (
-          (x + F64(dice.below(81) - 40)).clamp(1, 389),
-          (y + F64(dice.below(81) - 40)).clamp(1, 799),
-        )
-        move_finger(tab, finger, to.0, to.1)
-        fingers[finger] = to
-      }
-    } else if turns <= 6 {
-      (x, y) = places[dice.below(places.size)]
-      put_finger(tab, finger, x, y)
-      fingers[finger] = (x, y)
-    }
-  }
-}
-
-test "wherever a pinch's fingers land, move and lift, it raises no wind and moves no fence" {
-  set_time_limit(20m)
-  var dice = random.new(each(1, 2, 3))
-  tab = open_phone()
-  open_list(tab)
-  places = places_to_touch(tab)
-  wait(1s)
-  for _ in 0..12 {
-    pinch_at_random(tab, edit dice, places)
-    wait(600ms)
-    expect tab.texts(css(".weather")) == ["Storm 5: 13 m/s from the west"]
-    expect slats(tab)[1..] == ["12", "0"]
-  }
-}
-
-test "a finger that's scrolling the list makes a pinch too, and what a lone one dragged still counts" {
-  set_time_limit(20m)
-  tab = open_phone()
-  open_list(tab)
-  put_finger(tab, 1, 100, 400)
-  move_finger(tab, 1, 139, 400)  // A tenth of the window is worth 7 m/s.
-  put_finger(tab, 2, 250, 250)
-  move_finger(tab, 1, 300, 400)
-  for finger in [1, 2] { tab.finger_up(finger: finger) }
-
-  put_finger(tab, 1, 250, 250)
-  move_finger(tab, 1, 250, 200)
-  put_finger(tab, 2, 200, 400)
-  move_finger(tab, 2, 100, 400)
-  for finger in [1, 2] { tab.finger_up(finger: finger) }
-  wait(6s)
-  expect tab.texts(css(".weather")) == ["Storm 5: 20 m/s from the west"]
-}
-
-test "a pinch lasts until its last finger is off, even if what that landed on has gone" {
-  set_time_limit(20m)
-  tab = open_phone()
-  open_list(tab)
-  put_finger(tab, 1, 250, 250)
-  put_finger(tab, 2, 200, 400)
-  tab.finger_up(finger: 2)
-  tab.press_in("Fill in", "enter")
-  tab.press("s")
-  wait(100ms)
-  expect tab.count(css(".stripes")) == 0 and slats(tab)[1] == "12"
-
-  if each(false, true) { tab.cancel_touch() } else { tab.finger_up() }
-  tab.press("s")
-  wait(100ms)
-  expect slats(tab)[1] == "18"
-}
-
-fn hold(tab: BrowserTab, key: Str, repeats: Int) {
-  tab.key_down(key)
-  for _ in 0..repeats {
-    wait(35ms)
-    tab.key_repeat(key)
-  }
-
-  tab.key_up(key)
-  wait(50ms)
-}
-
-// Those in hand, in fences and lost.
-fn all_slats(tab: BrowserTab) -> List<Int> {
-  (stock(tab)[..1] + slats(tab)[1..]).filter_map(text => text.cut(' ').0.to_int())
-}
-
-test "a held S pulls up one fence, which U puts back, and a held A goes on aiming" {
-  set_time_limit(10m)
-  tab = open_paused()
-  if each(false, true) {
-    hold(tab, "a", 10)
-  } else {
-    for _ in 0..11 { tab.press("a") }
-  }
-
-  hold(tab, "s", 4)
-  expect latest_toast(tab) == ["4 slats back, 3 lost in the snow."]
-  expect all_slats(tab) == [16, 5, 3]
-  expect undo_by_key(tab) == ["The fence is back."] and all_slats(tab) == [12, 12, 0]
-}
-
-// The place is in pixels from the window's top left, whatever is there.
-fn click_at(tab: BrowserTab, x: F64, y: F64) {
-  tab.point_at(css("html"), x, y)
-  tab.pointer_down()
-  tab.pointer_up()
-}
-
-fn tap_at(tab: BrowserTab, x: F64, y: F64) {
-  put_finger(tab, 1, x, y)
-  tab.finger_up()
-}
-
-test "a double click pulls up one fence, which Undo puts back" {
-  set_time_limit(10m)
-  tab = open_paused()
-  for _ in 0..2 {
-    click_at(tab, 13 * 20, 300)
-    wait(150ms)
-  }
-
-  expect all_slats(tab) == [16, 5, 3] and undo_by_button(tab) == ["The fence is back."]
-}
-
-test "two clicks both count if they're a second or 4 m apart" {
-  set_time_limit(10m)
-  (first, second, gap, after) = each((13.0, 13.0, 1s, [10, 11, 3]), (20.0, 24.0, 150ms, [0, 24, 0]))
-  tab = open_paused()
-  for x in [first, second] {
-    click_at(tab, x * 20, 300)
-    wait(gap)
-  }
-
-  expect all_slats(tab) == after
-}
-
-test "a double click on Undo doesn't reach the field" {
-  set_time_limit(10m)
-  (width, height) = each((960, 600), (1280, 720))
-  tab = open_paused()
-  tab.resize(width, height)
-  wait(50ms)
-  click_at(tab, F64(width) * 13 / 48, 300)
-  wait(1s)
-  (x, y) = middle(tab.bounding_box("Undo"))
-  for _ in 0..2 {
-    click_at(tab, x, y)
-    wait(150ms)
-  }
-
-  expect all_slats(tab) == [12, 12, 0]
-}
-
-test "a double tap on an arrow slides the view to the field's end, and sets no fence" {
-  set_time_limit(10m)
-  tab = open_phone()
-  (x, y) = middle(tab.bounding_box("Look further west"))
-  for _ in 0..2 {
-    tap_at(tab, x, y)
-    wait(150ms)
-  }
-
-  expect marks_shown(tab) == ["east"] and all_slats(tab) == [12, 12, 0]
-}
-
-test "a double click that closes a dialog or a toast sets no fence, but a click after a drag does" {
-  set_time_limit(10m)
-  tab = open_paused()
-  for (key, button) in [("?", "Back to the snow"), ("u", "Dismiss")] {
-    tab.press(key)
-    wait(1s)
-    tab.hover(button)
-    (x, y) = middle(tab.bounding_box(button))
-    tab.click(button)
-    wait(300ms)
-    click_at(tab, x, y)
-    wait(1s)
-    expect not tab.is_visible(button) and tab.count(css(".toast")) == 0
-    expect all_slats(tab) == [12, 12, 0]
-  }
-
-  drag(tab, 19, 20)
-  tap_unseen(tab, 20)
-  expect all_slats(tab) == [6, 18, 0]
-}
-
-// What the page shows after each key, with a cut to tell where the aim and the view have got to.
-// The keys that are marked true should repeat.
-fn screens_after_keys(are_held: Bool) -> List<Text> {
-  tab = open_paused()
-  var screens = List<Text>()
-  for (key, repeats, has_shift) in [
-    ("a", true, false), ("z", true, false), ("a", true, true), ("x", true, false),
-    ("d", true, true), ("d", true, false), ("s", false, false), ("u", false, false),
-    ("p", false, false), ("q", true, false), ("e", true, false), ("e", true, false),
-  ] {
-    if key == "u" { tab.press("s") }
-    if has_shift { tab.key_down("shift") }
-    if are_held {
-      tab.key_down(key)
-      for _ in 0..3 { tab.key_repeat(key) }
-      tab.key_up(key)
-    } else {
-      for _ in 0..(if repeats { 4 } else { 1 }) { tab.press(key) }
-    }
-
-    if has_shift { tab.key_up("shift") }
-    for probe in ["c", "s", "f"] { tab.press(probe) }
-    wait(300ms)
-    screens.push(tab.screen())
-  }
-
-  tab.close()
-  screens
-}
-
-test "a held key acts once, unless it aims, blows, zooms or slides" {
-  set_time_limit(20m)
-  pressed = screens_after_keys(false)
-  for k, screen in screens_after_keys(true) { expect (k, screen) == (k, pressed[k]) }
-}
-
-test "a tap on the field acts unless any tap came just before, within 0.4 s and 30 pixels" {
-  set_time_limit(20m)
-  has_touch = each(false, true)
-  tab = open_paused()
-  choose_fence(tab, 100, 60)
-  for key in ["c", "s", "f"] { tab.press(key) }
-  wait(1s)
-
-  // The taps fall near 20 m, on both sides of the lower edge of a cut's list.
-  list = tab.bounding_box(css(".stripes"))
-  var dice = random.new(Int(has_touch)), last = (-99, 0)
-  for _ in 0..40 {
-    (gap, x, y) = ([60ms, 390ms, 410ms][dice.below(3)], 6 * dice.below(7), 6 * dice.below(7) - 9)
-    is_too_soon = gap <= 400ms and (x - last.0).pow(2) + (y - last.1).pow(2) <= 30 * 30
-    last = (x, y)
-
-    wait(gap - 50ms)
-    before = all_slats(tab)
-    at = (F64(380 + x), (list.y + list.height).round() + F64(y))
-    if has_touch { tap_at(tab, at.0, at.1) } else { click_at(tab, at.0, at.1) }
-    wait(50ms)
-    expect (gap, last, all_slats(tab) != before) == (gap, last, y > 0 and not is_too_soon)
-  }
 }
 
 // The toolbar and whatever is over it are below the ground's line, and nothing covers anything.

@@ -1,5 +1,6 @@
 // What the page's tests do: open the game, and play it as a player would.
 import test_tabs { BoundingBox, BrowserTab, css, open_blank_tab, wait }
+import ./boxes { middle_of }
 import ./shown { toast }
 
 // No frame has run yet, and none is drawn until `draw` asks. A touch screen gets larger buttons.
@@ -59,8 +60,9 @@ pub fn watch(tab: BrowserTab, time: Duration) {
 // `pixels` is from the window's top left, whatever is there.
 pub type Spot = meters(x: F64) | pixels(x: F64, y: F64)
 
-pub fn middle_of(box: BoundingBox) -> Spot {
-  :pixels(box.x + box.width / 2, box.y + box.height / 2)
+pub fn spot_on(tab: BrowserTab, target: Str) -> Spot {
+  (x, y) = middle_of(tab.bounding_box(target))
+  :pixels(x, y)
 }
 
 pub fn window_of(tab: BrowserTab) -> BoundingBox { tab.bounding_box(css("canvas")) }
