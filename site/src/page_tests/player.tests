@@ -1,6 +1,6 @@
 // What the page's tests do: open the game, and play it as a player would.
-import test_tabs { BoundingBox, BrowserTab, css, open_blank_tab, wait }
-import ./boxes { middle_of }
+import test_tabs { BrowserTab, css, open_blank_tab, wait }
+import ./boxes { middle_of, pixels_per_meter, window_of }
 import ./shown { toast }
 
 // No frame has run yet, and none is drawn until `draw` asks. A touch screen gets larger buttons.
@@ -64,11 +64,6 @@ pub fn spot_on(tab: BrowserTab, target: Str) -> Spot {
   (x, y) = middle_of(tab.bounding_box(target))
   :pixels(x, y)
 }
-
-pub fn window_of(tab: BrowserTab) -> BoundingBox { tab.bounding_box(css("canvas")) }
-
-// A winter opens on the whole 48 m field, unless the window would then be over 64 m high.
-pub fn pixels_per_meter(window: BoundingBox) -> F64 { max(window.width / 48, window.height / 64) }
 
 // The target that has to be at this spot, and the pixel in it.
 fn locate(tab: BrowserTab, spot: Spot) -> (Text, F64, F64) {

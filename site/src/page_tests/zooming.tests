@@ -1,6 +1,6 @@
 // Zooming and sliding the view, by fingers, the wheel, the keys and the arrows at the edges.
 import test_tabs { css, wait }
-import ./boxes { are_apart }
+import ./boxes { expect_nothing_covered }
 import ./player { load_game, move_finger, open_drawn, open_game, put_finger, tap, watch }
 import ./shown { fences_left, is_green, look, marked_edges }
 
@@ -48,7 +48,7 @@ test "an upright phone marks both edges, and the east mark leads to a place for 
   set_time_limit(20m)
   tab = open_game(width: 390, height: 800, has_touch: true)
   expect marked_edges(tab) == ["west", "east"]
-  expect are_apart(tab.bounding_boxes(css(".panel, .hint")))
+  expect_nothing_covered(tab, [".hint", ".edge-west", ".edge-east"])
   tab.tap("Look further east")
   wait(50ms)
   expect marked_edges(tab) == ["west"] and fences_left(tab) == 4
