@@ -1,6 +1,6 @@
 // Cutting a drift: the stripes in its face, and the list of them.
 import test_tabs { TestColor, css, wait }
-import ./player { draw, move_finger, open_drawn, put_finger, tap, watch }
+import ./player { draw, move_finger, open_drawn, open_paused, put_finger, tap, watch }
 import ./shown { look, nearest_tint }
 
 with test_tabs
@@ -70,4 +70,21 @@ test "after seven storms, a cut lists every stripe down to the ice, and its face
   }
 
   expect seen == [1, 2, 3, 4, 5, 6, 1]
+}
+
+test "a cut of the bare road lists nothing, and a cut takes even the second of two quick clicks" {
+  set_time_limit(10m)
+  tab = open_paused()
+  tab.click("Cut")
+  tap(tab, :meters(31))
+  expect tab.is_visible("0 stripes at the flag") and tab.is_visible("The ground is bare here.")
+
+  tap(tab, :meters(6), then_wait: 150ms)
+  tap(tab, :meters(7))
+  expect tab.texts(css(".stripes li")) == [
+    "Storm 4: 46.0 cm of crust",
+    "Storm 3: 49.0 cm of slab",
+    "Storm 2: 54.0 cm of slab",
+    "Storm 1: 71.5 cm of slab",
+  ]
 }

@@ -72,6 +72,21 @@ test "the page says when there are too few slats, and how many a fence gives bac
   expect slats(tab) == Slats { in_hand: 16, in_fences: 5, lost: 3 }
 }
 
+test "the last slat and the last fence are in the singular, and a bad place is refused first" {
+  set_time_limit(10m)
+  tab = open_paused()
+  for (x, height, gap) in [(18.0, 100, 60), (20.0, 100, 60), (22.0, 300, 24)] {
+    choose_fence(tab, height, gap)
+    tap(tab, :meters(x))
+  }
+
+  expect tab.is_visible("1 slat in hand") and tab.is_visible("1 fence left")
+  tap(tab, :meters(40))
+  expect toast(tab) == "That fence takes 7 slats, and you have 1."
+  tap(tab, :meters(47.5))
+  expect toast(tab) == "That's too near the edge of the field."
+}
+
 test "a right click leaves a fence standing" {
   set_time_limit(10m)
   tab = open_game()

@@ -1,7 +1,7 @@
 // Playing by the keys, and holding them down.
 import test_tabs { BrowserTab, css, wait }
 import ../counts { Slats, opening_slats }
-import ./player { load_game, open_drawn, open_paused, undo_by_key, watch }
+import ./player { load_game, open_drawn, open_game, open_paused, undo_by_key, watch }
 import ./shown { fences_left, look, slats, toast }
 
 with test_tabs
@@ -33,6 +33,19 @@ test "the picture marks where the keys are aimed, whatever would happen there" {
     watch(tab, 50ms)
     expect places.filter(x => is_marked(tab, x)) == [places[k]]
   }
+}
+
+test "two quick presses of S both act" {
+  set_time_limit(10m)
+  tab = open_game()
+  tab.press("p")
+  for _ in 0..11 { tab.press("a") }
+  for _ in 0..2 {
+    tab.press("s")
+    wait(100ms)
+  }
+
+  expect slats(tab) == Slats { in_hand: 10, in_fences: 11, lost: 3 }
 }
 
 fn hold(tab: BrowserTab, key: Str, repeats: Int) {

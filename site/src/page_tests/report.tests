@@ -3,7 +3,9 @@
 import test_tabs { BrowserTab, css, role, wait }
 import ../counts { Slats, opening_slats }
 import ./boxes { expect_drifts_clear_of, expect_nothing_covered, sample_windows }
-import ./player { drag, draw, load_game, open_drawn, open_game, tap, watch }
+import ./player {
+  choose_fence, drag, draw, load_game, open_drawn, open_game, open_paused, tap, watch,
+}
 import ./shown { brightness, fences_left, flakes, is_green, is_red, look, nearest_tint, slats }
 
 with test_tabs
@@ -78,6 +80,40 @@ test "the winter can be paused, hurried and begun again" {
   tab.click("Start")
   wait(50ms)
   expect flakes(tab).airborne == 0 and flakes(tab).blown_in < before
+}
+
+test "Hurry turns on and off, and a pause ends it" {
+  set_time_limit(10m)
+  tab = open_paused()
+  for (buttons, time, left) in [
+    ("Hurry", 2.1s, "9:54 left"),
+    ("Hurry", 4s, "9:50 left"),
+    ("Hurry Pause Pause", 4s, "9:46 left"),
+  ] {
+    for button in buttons.words() { tab.click(button) }
+    wait(time)
+    expect tab.texts(role(:timer)) == [left]
+  }
+}
+
+test "a new winter can be called off, and otherwise keeps the sliders and the pause" {
+  set_time_limit(10m)
+  tab = open_paused()
+  choose_fence(tab, 400, 24)
+  tap(tab, :meters(4))
+  for (answer, after) in [
+    ("Cancel", Slats { in_hand: 3, in_fences: 21 }),
+    ("Start", opening_slats),
+  ] {
+    tab.click("New winter")
+    tab.click(answer)
+    wait(50ms)
+    expect slats(tab) == after
+  }
+
+  wait(3s)
+  expect tab.texts(css("output")) == ["4.0 m", "24 cm"]
+    and tab.texts(role(:timer)) == ["10:00 left"]
 }
 
 test "the report counts down the winter's own time, and the help says how long it is" {
