@@ -1,3 +1,5 @@
+import ./drifts { lay_snow, ridge }
+
 const tall_fence = Fence { x: 8, foot: 0, height: 3, gap: 0.24 }
 
 fn blow(edit snow: Snow, speed: F32, seconds: Int, fences: [Fence] = []) {
@@ -14,11 +16,7 @@ fn lying_between(snow: Snow, from: Place, to: Place) -> Int {
 // An even 20 flakes everywhere, on which `age` storms have begun.
 fn blanket(age: Int) -> Snow {
   var snow = Snow()
-  for k in 0..20 * column_count {
-    snow.blow_in(Flake { at: Vec2.zero(), velocity: Vec2.zero(), weight: 0 })
-    snow.settle(0, k % column_count)
-  }
-
+  for place in 0..column_count { lay_snow(edit snow, place, 20) }
   for _ in 0..age { snow.begin_storm() }
   snow
 }
@@ -37,13 +35,6 @@ test "a wind that strips powder leaves old snow where it lies" {
   blow(edit hardened, 15, 4)
   expect lying_between(fresh, 50, 150) < 1000
   expect lying_between(hardened, 50, 150) >= 2000
-}
-
-test "a slat stops a flake, and a gap lets it through" {
-  (y, gets_through) = each((2.9, false), (2.6, true), (3.2, true))
-  flake = Flake { at: vec2(7.95, F32(y)), velocity: vec2(10, 0), weight: 1 }
-  moved = fly(flake, Wind(10, 0, Snowpack(), []), [tall_fence], 1.0 / 60.0)
-  expect (moved.at.x > 8) == gets_through
 }
 
 test "when the wind dies, every flake comes down or leaves" {
@@ -114,7 +105,7 @@ test "a flake can't dive under a solid fence" {
 
 test "a slat turns a flake back from either side, and a gap lets it through" {
   (y, gets_through) = each((0.5, false), (0.75, true), (2.9, false), (2.6, true), (3.2, true))
-  velocity = vec2(F32(each(6, -6, 36, -36)), 0)
+  velocity = vec2(F32(each(6, -6, 10, 36, -36)), 0)
   expect gets_past(tall_fence, 0.05, F32(y), velocity, Snowpack()) == gets_through
 }
 
@@ -131,16 +122,6 @@ test "a flake hops up and onward from where it landed, in a wind from either sid
   hopped = hop(landed, edit dice, Snowpack())
   expect hopped.at.x == 10 and 0 < hopped.at.y < 0.05
   expect 0 < hopped.velocity.x / speed < 1 and hopped.velocity.y > 0
-}
-
-// A ridge with its crest at column 100, which falls by `slope` flakes a column for 20 on each side.
-fn ridge(slope: Int) -> Snowpack {
-  var pack = Snowpack()
-  for place in 80..120 {
-    for _ in 0..slope * (20 - (place - 100).abs()) { pack.add(place) }
-  }
-
-  pack
 }
 
 test "a flake rolls down a gentle slope only with the wind, and down a steep one against it too" {

@@ -1,13 +1,10 @@
-import shading { Vec2 }
+import ./drifts { lay_snow }
 
 // One column of the road is 60 cm deep, and so is one in the field.
 fn blocked() -> Snow {
   var snow = Snow()
-  for k in 0..240 {
-    snow.blow_in(Flake { at: Vec2.zero(), velocity: Vec2.zero(), weight: 0 })
-    snow.settle(0, if k < 120 { 300 } else { 100 })
-  }
-
+  lay_snow(edit snow, 300, 120)
+  lay_snow(edit snow, 100, 120)
   snow
 }
 
@@ -39,11 +36,7 @@ test "in a lull, the plough throws the road's snow into the air, and leaves the 
 // An even depth on the road, its verges and a little of each field.
 fn blanketed(flakes: Int) -> Snow {
   var snow = Snow()
-  for k in 0..flakes * 100 {
-    snow.blow_in(Flake { at: Vec2.zero(), velocity: Vec2.zero(), weight: 0 })
-    snow.settle(0, 260 + k % 100)
-  }
-
+  for place in 260..360 { lay_snow(edit snow, place, flakes) }
   snow
 }
 

@@ -1,3 +1,5 @@
+import ./drifts { ridge }
+
 fn fence_at_ten(gap: F32 = 0.24, height: F32 = 2) -> Fence { Fence { x: 10, foot: 0, height, gap } }
 
 fn scour(fence: Fence, x: F32, speed: F32 = 10) -> F32 {
@@ -54,11 +56,7 @@ test "rounding opens no crack between a solid fence's slats" {
 
 test "a drift is scoured on its windward slope and shelters its lee, in a wind from either side" {
   (ahead, slope) = (F32(each(1, -1)), each(15, 100))
-  var pack = Snowpack()
-  for place in 80..120 {
-    for _ in 0..slope * (20 - (place - 100).abs()) { pack.add(place) }
-  }
-
+  pack = ridge(slope)
   wind = Wind(ahead * 10, 0, pack, [])
   expect wind.scour_at(10 - ahead * 4) == 10 and wind.scour_at(10 - ahead) > 15
   expect wind.scour_at(10 + ahead) < 6 and wind.scour_at(10 + ahead * 3) < 3

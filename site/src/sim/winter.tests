@@ -1,5 +1,6 @@
 import shading { Vec2, vec2 }
 import ../rules/flake { Flake }
+import ./drifts { lay_snow }
 
 fn pass(edit winter: Winter, seconds: Int) {
   for _ in 0..seconds * 60 { winter.step(1.0 / 60.0) }
@@ -51,22 +52,15 @@ test "a full gale closes an unfenced road" {
 
 test "a fence is refused on a drift that's over four meters deep" {
   var winter = Winter(1)
-  for _ in 0..820 {
-    winter.snow.blow_in(Flake { at: Vec2.zero(), velocity: Vec2.zero(), weight: 0 })
-    winter.snow.settle(0, 200)
-  }
-
+  lay_snow(edit winter.snow, 200, 820)
   winter.step(0.01)
   expect winter.refusal_at(20.05) == :too_deep
 }
 
 test "a fence can be set on a drift that's just under four meters deep" {
   var winter = Winter(1)
-  while winter.snow.pack.depth(200) < 799 {
-    winter.snow.blow_in(Flake { at: Vec2.zero(), velocity: Vec2.zero(), weight: 0 })
-    winter.snow.settle(0, 200)
-  }
-
+  missing = 799 - winter.snow.pack.depth(200)
+  lay_snow(edit winter.snow, 200, missing)
   winter.step(0.01)
   expect winter.refusal_at(20.05) is none
 }
@@ -110,11 +104,7 @@ test "the gate and the score follow the road" {
   var winter = Winter(1)
   pass(edit winter, 3)
   expect winter.gate_lowered == 0 and winter.percent_open() == 100
-  for k in 0..40 * 200 {
-    winter.snow.blow_in(Flake { at: Vec2.zero(), velocity: Vec2.zero(), weight: 0 })
-    winter.snow.settle(winter.snow.airborne.size - 1, road.start + k % 40)
-  }
-
+  for place in road.start..road.end { lay_snow(edit winter.snow, place, 200) }
   winter.step(0.001)
   expect winter.gate_lowered > 0 and winter.percent_open() == 99
   pass(edit winter, 4)
