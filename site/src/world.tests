@@ -1,5 +1,6 @@
+import ./counts { Flakes, Slats }
 import ./rules/flake { field_width }
-import ./sim/winter { Refusal, ending_in, slats }
+import ./sim/winter { Refusal, ending_in }
 
 test "a cut lists the column that was tapped, however the view is zoomed" {
   var world = World(1)
@@ -109,28 +110,26 @@ fn play_until(edit world: World, second: Int) {
   while world.winter.seconds < F64(second) { world.step(1.0 / 60.0) }
 }
 
-// A tap at x meters, with a fence of 4 m and 24 cm chosen.
-fn tap(x: F32) -> Order { :toggle_fence(x / 48, Design { height: 400, gap: 24 }) }
+// A tap at x meters, with gaps of 24 cm chosen.
+fn tap(x: F32, height: Int = 400) -> Order { :toggle_fence(x / 48, Design { height, gap: 24 }) }
 
 // What the keys Q and E ask for.
 const blow_west = Order.blow(vec2(0.5, 0.5), -0.1)
 const blow_east = Order.blow(vec2(0.5, 0.5), 0.1)
 
-// The figures that these tests expect were measured before there were slats or medals.
-fn flakes(world: World) -> (Int, Int, Int) {
-  (world.readout().airborne, world.readout().lying, world.readout().counted_out)
-}
-
 fn closing_words(percent: Int, trucks: Int, verdict: Str) -> Text {
   "The winter is over. The road was open for {percent}% of it. {trucks} trucks got through. {verdict}"
 }
 
+// The flakes in the next five tests were counted before there were slats or medals.
 test "a whole winter with one more fence in the west" {
   set_time_limit(20m)
   var world = World(1)
   world.obey(tap(4))
   play_until(edit world, 600)
-  expect flakes(world) == (509, 234_392, 137_447) and world.readout().percent_open == 82
+  expect Flakes.of(world.winter)
+    == Flakes { airborne: 509, lying: 234_392, counted_out: 137_447, blown_in: 372_348 }
+  expect world.readout().percent_open == 82
   expect world.readout().announcement() == closing_words(82, 35, "Silver medal: gold takes 90%.")
 }
 
@@ -138,15 +137,17 @@ test "a whole winter with a fence moved west, and a later one in the east" {
   set_time_limit(20m)
   var world = World(1)
   for x in [13, 4] { world.obey(tap(F32(x))) }
-  expect slats(world.winter) == (7, 14, 3, 0)
+  expect Slats.of(world.winter) == Slats { in_hand: 7, in_fences: 14, lost: 3 }
   play_until(edit world, 60)
   expect world.obey(tap(44)) fails Refusal.too_few_slats(9, 8)
   play_until(edit world, 95)
   world.obey(tap(44))
-  expect slats(world.winter) == (0, 23, 3, 2)
+  expect Slats.of(world.winter) == Slats { in_hand: 0, in_fences: 23, lost: 3, delivered: 2 }
   play_until(edit world, 600)
-  expect slats(world.winter) == (10, 23, 3, 12)
-  expect flakes(world) == (538, 263_545, 108_456) and world.readout().percent_open == 94
+  expect Slats.of(world.winter) == Slats { in_hand: 10, in_fences: 23, lost: 3, delivered: 12 }
+  expect Flakes.of(world.winter)
+    == Flakes { airborne: 538, lying: 263_545, counted_out: 108_456, blown_in: 372_539 }
+  expect world.readout().percent_open == 94
   expect world.readout().announcement() == closing_words(94, 36, "Gold medal.")
 }
 
@@ -159,7 +160,9 @@ test "a whole winter in which two storms are calmed" {
   }
 
   play_until(edit world, 600)
-  expect flakes(world) == (2_842, 164_441, 194_786) and world.readout().percent_open == 64
+  expect Flakes.of(world.winter)
+    == Flakes { airborne: 2_842, lying: 164_441, counted_out: 194_786, blown_in: 362_069 }
+  expect world.readout().percent_open == 64
   expect world.readout().announcement() == closing_words(64, 31, "Practice: you calmed the storms.")
 }
 
@@ -172,7 +175,9 @@ test "a whole winter in which two storms are fed, and a gale is raised in a lull
   }
 
   play_until(edit world, 600)
-  expect flakes(world) == (2_760, 162_387, 214_236) and world.readout().percent_open == 62
+  expect Flakes.of(world.winter)
+    == Flakes { airborne: 2_760, lying: 162_387, counted_out: 214_236, blown_in: 379_383 }
+  expect world.readout().percent_open == 62
   expect world.readout().announcement() == closing_words(62, 30, "No medal: bronze takes 70%.")
 }
 
@@ -182,6 +187,30 @@ test "a whole winter that begins with a pull and its undo goes as an untouched o
   world.obey(tap(13))
   expect world.obey(:undo) == Outcome.put_back
   play_until(edit world, 600)
-  expect flakes(world) == (2_736, 163_484, 206_445) and slats(world.winter) == (22, 12, 0, 10)
+  expect Flakes.of(world.winter)
+    == Flakes { airborne: 2_736, lying: 163_484, counted_out: 206_445, blown_in: 372_665 }
+  expect Slats.of(world.winter) == Slats { in_hand: 22, in_fences: 12, delivered: 10 }
   expect world.readout().announcement() == closing_words(63, 31, "No medal: bronze takes 70%.")
+}
+
+test "a whole winter with a fence at each end of the field" {
+  set_time_limit(20m)
+  var world = World(1)
+  for x in [4, 44] { world.obey(tap(F32(x), height: 250)) }
+  play_until(edit world, 600)
+  expect Flakes.of(world.winter)
+    == Flakes { airborne: 1_028, lying: 222_771, counted_out: 148_797, blown_in: 372_596 }
+  expect Slats.of(world.winter).in_hand == 11
+  expect world.readout().announcement() == closing_words(78, 35, "Bronze medal: silver takes 80%.")
+}
+
+test "late in an untouched winter, the drift's crest is too deep for a fence, and its lee isn't" {
+  set_time_limit(20m)
+  var world = World(1)
+  play_until(edit world, 480)
+  expect world.obey(tap(17, height: 250)) fails Refusal.too_deep
+  expect Refusal.too_deep.reason() == "The snow is too deep there to anchor a fence."
+  expect Slats.of(world.winter).in_hand == 20
+  world.obey(tap(19, height: 250))
+  expect Slats.of(world.winter).in_hand == 14
 }

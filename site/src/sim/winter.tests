@@ -1,4 +1,5 @@
 import shading { Vec2, vec2 }
+import ../counts { Flakes, Slats }
 import ../rules/flake { Flake }
 import ./drifts { lay_snow }
 
@@ -120,21 +121,18 @@ test "the gate and the score follow the road" {
   expect winter.gate_lowered == 0 and winter.percent_open() == 55
 }
 
-fn counts(winter: Winter) -> (Int, Int, Int, Int) {
-  (winter.snow.airborne.size, winter.snow.pack.lying, winter.snow.counted_out, winter.snow.blown_in)
-}
-
 test "left alone, a winter runs for ten minutes, and then stops where it is" {
   set_time_limit(20m)
   var winter = Winter(1)
   pass(edit winter, 599)
-  expect counts(winter).3 < 372_665 and winter.seconds_left() == 1 and not winter.is_over()
+  expect winter.snow.blown_in < 372_665 and winter.seconds_left() == 1 and not winter.is_over()
   pass(edit winter, 1)
-  expect counts(winter) == (2_736, 163_484, 206_445, 372_665) and winter.percent_open() == 63
+  at_end = Flakes { airborne: 2_736, lying: 163_484, counted_out: 206_445, blown_in: 372_665 }
+  expect Flakes.of(winter) == at_end and winter.percent_open() == 63
   expect winter.snow.pack.storm == 21 and not winter.weather.is_stormy and winter.is_over()
 
   pass(edit winter, 60)
-  expect counts(winter) == (2_736, 163_484, 206_445, 372_665) and winter.percent_open() == 63
+  expect Flakes.of(winter) == at_end and winter.percent_open() == 63
 }
 
 // The first winter, with its clock put forward, which saves flying ten minutes of flakes.
@@ -156,26 +154,16 @@ test "the time that's left is rounded up to a second" {
     == [600, 600, 582, 1, 1, 0]
 }
 
-// In hand, in fences, lost and delivered.
-pub fn slats(winter: Winter) -> (Int, Int, Int, Int) {
-  (
-    winter.slats_in_hand,
-    winter.slats_in_fences(),
-    winter.slats_lost,
-    winter.traffic.slats_delivered(),
-  )
-}
-
 test "a fence takes its slats from the hand, and is refused if there are too few" {
   var winter = Winter(1)
-  expect slats(winter) == (12, 12, 0, 0)
+  expect Slats.of(winter) == Slats { in_hand: 12, in_fences: 12 }
   expect winter.set_fence(winter.plan_fence(20, 4, 0)) fails Refusal.too_few_slats(17, 12)
   expect winter.set_fence(winter.plan_fence(20, 3, 0)) fails Refusal.too_few_slats(13, 12)
   expect winter.set_fence(winter.plan_fence(31, 4, 0)) fails Refusal.on_the_road
   expect winter == Winter(1)
 
   winter.set_fence(winter.plan_fence(20, 4, 0.12))
-  expect slats(winter) == (0, 24, 0, 0)
+  expect Slats.of(winter) == Slats { in_hand: 0, in_fences: 24 }
   expect winter.pull_up_fence(20) == Salvage { back: 12, lost: 0 }
   expect Winter { ..winter, last_pull: none } == Winter(1)
 }
@@ -186,7 +174,7 @@ test "the deeper a fence stands in its drift, the fewer of its slats come back" 
   var winter = Winter(1)
   pass(edit winter, seconds)
   expect winter.pull_up_fence(13)?.words() == "{back} slats back, {lost} lost in the snow."
-  expect slats(winter) == (12 + back, 5, lost, 0)
+  expect Slats.of(winter) == Slats { in_hand: 12 + back, in_fences: 5, lost }
 }
 
 test "every third truck delivers a slat" {
@@ -210,10 +198,12 @@ fn level_snow(edit winter: Winter, x: F32, flakes: Int) {
 test "a buried fence keeps its slats, and can be pulled up once it's uncovered" {
   var winter = Winter(1)
   level_snow(edit winter, 6, 300)  // This is level with its top.
-  expect winter.pull_up_fence(6) is none and slats(winter) == (12, 12, 0, 0)
+  expect winter.pull_up_fence(6) is none
+  expect Slats.of(winter) == Slats { in_hand: 12, in_fences: 12 }
   level_snow(edit winter, 6, 299)
   expect winter.pull_up_fence(6)?.words() == "1 slat back, 4 lost in the snow."
-  expect slats(winter) == (13, 7, 4, 0) and winter.fences.map(fence => fence.x) == [13]
+  expect Slats.of(winter) == Slats { in_hand: 13, in_fences: 7, lost: 4 }
+  expect winter.fences.map(fence => fence.x) == [13]
 }
 
 test "a fence whose top is level with the snow is buried, whatever it was set on" {
@@ -247,11 +237,13 @@ test "an undo takes back the slats of the pull, though the snow has since gone d
   expect winter.wind.air_at(13).surface.to_fixed(1) == "2.2"
   expect winter.pull_up_fence(13)?.words() == "2 slats back, 5 lost in the snow."
   pass(edit winter, 8)
-  expect winter.wind.air_at(13).surface.to_fixed(1) == "1.3" and slats(winter) == (15, 5, 5, 1)
+  expect winter.wind.air_at(13).surface.to_fixed(1) == "1.3"
+  expect Slats.of(winter) == Slats { in_hand: 15, in_fences: 5, lost: 5, delivered: 1 }
 
   snow = copy winter.snow
   winter.undo_pull()
-  expect slats(winter) == (13, 12, 0, 1) and winter.snow == snow
+  expect Slats.of(winter) == Slats { in_hand: 13, in_fences: 12, delivered: 1 }
+  expect winter.snow == snow
   expect winter.fences == autumn.fences and winter.fences[1].top() == 3
   expect winter.pull_up_fence(13)?.words() == "4 slats back, 3 lost in the snow."
 }
@@ -301,7 +293,7 @@ test "an undo is refused while its slats are spent, and works once a truck has m
   expect_no_undo(edit winter, "Putting it back takes 2 slats, and you have 1.")
   pass(edit winter, 8)
   winter.undo_pull()
-  expect slats(winter) == (0, 25, 0, 1)
+  expect Slats.of(winter) == Slats { in_hand: 0, in_fences: 25, delivered: 1 }
 }
 
 // Each is 1 m high, and takes two slats.
@@ -321,7 +313,8 @@ test "a fence that's been replaced can't come back as a sixth, unless it's burie
   expect_no_undo(edit winter, "You have no fences left, so that one can't go back.")
   level_snow(edit winter, 13, 900)  // This is too deep for a new fence, too.
   winter.undo_pull()
-  expect winter.fences[..2] == autumn.fences and slats(winter) == (2, 22, 0, 0)
+  expect winter.fences[..2] == autumn.fences
+  expect Slats.of(winter) == Slats { in_hand: 2, in_fences: 22 }
 }
 
 test "a sixth fence that the wind uncovered can be put back" {
