@@ -17,6 +17,7 @@ import ./sim/flight
 import ./sim/traffic
 import ./sim/winter { Winter }
 import ./toolbar { Toolbar }
+import ./words
 import ./world { World }
 
 // Nothing on the page goes around these functions, whose claims say when they may change the snow.
@@ -82,11 +83,11 @@ task play {
 fn pass_input(edit world: World) {
   for order in controls.take_orders() {
     outcome = world.obey(order) catch refusal {
-      toasts.show(refusal.reason())
+      toasts.show(words.for_refusal(refusal))
       continue
     }
 
-    if outcome is some(done) { toasts.show(done.words()) }
+    if outcome is some(done) { toasts.show(words.for_outcome(done)) }
   }
 
   world.hover(controls.aim, if controls.tool == :fence { controls.design } else { none })

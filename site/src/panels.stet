@@ -1,7 +1,8 @@
 // The panels that report on the road, the weather, the flakes and the slats.
 import ./draw/cut { tint }
-import ./readout { Layer, Readout, centimeters, clock_time }
+import ./readout { Layer, Readout }
 import ./rules/road
+import ./words { centimeters, clock_time }
 
 pub view RoadReport(readout: Readout) {
   <section class="panel report">
@@ -19,11 +20,11 @@ pub view RoadReport(readout: Readout) {
     </p>
     if not readout.is_over {
       <p class="aside score">"Open for {readout.percent_open}% of the winter."</p>
-      <p class="weather">{readout.weather}</p>
-      <p class="aside">{readout.forecast}</p>
+      <p class="weather">{words.for_weather(readout)}</p>
+      <p class="aside">{words.for_forecast(readout)}</p>
     }
     // A screen reader only announces a change to a status that was already on the page.
-    <p class="ending" role="status">{readout.announcement()}</p>
+    <p class="ending" role="status">{words.for_ending(readout)}</p>
   </section>
 }
 

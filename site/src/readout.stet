@@ -1,16 +1,15 @@
-// The figures and sentences that the page shows, all taken at one moment.
-import ./rules/flake { millimeters_deep }
+// The figures that the page shows, all taken at one moment.
 import ./rules/road
 import ./rules/snowpack { Grade, Place, Snowpack, grade_at_age }
 import ./rules/verdict { Verdict, is_earned }
-import ./sim/weather { Weather }
 import ./sim/winter { Winter }
 
 pub data Layer { key storm: Int, flakes: Int, grade: Grade }
 
 pub data Slats { in_hand: Size, in_fences: Size, lost: Size, delivered: Size }
 
-// Depths are in flakes. `layers` has the stripes at a cut's probe, from the ground up.
+// Depths are in flakes, and speeds are in meters a second toward the east. `layers` has the stripes
+// at a cut's probe, from the ground up.
 pub data Readout {
   is_over: Bool,
   is_practice: Bool,
@@ -19,8 +18,10 @@ pub data Readout {
   road_depth: Int,
   percent_open: Int,
   trucks: Int,
-  weather: Text,
-  forecast: Text,
+  is_stormy: Bool,
+  storm: Int,
+  wind_speed: F32,
+  forecast_speed: F32,
   fences_left: Int,
   has_pull_to_undo: Bool,
   slats: Slats,
@@ -64,8 +65,10 @@ pub fn Readout.of(winter: Winter, probe: Place?) -> Readout {
     road_depth: road.deepest(snow.pack),
     percent_open: winter.percent_open(),
     trucks: winter.traffic.trips,
-    weather: describe(winter.weather, snow.pack.storm),
-    forecast: "The next storm is due from the {source(winter.weather.timetable.forecast)}.",
+    is_stormy: winter.weather.is_stormy,
+    storm: snow.pack.storm,
+    wind_speed: winter.weather.speed,
+    forecast_speed: winter.weather.timetable.forecast,
     fences_left: winter.fences_left(),
     has_pull_to_undo: winter.has_pull_to_undo(),
     slats: Slats {
@@ -83,19 +86,11 @@ pub fn Readout.of(winter: Winter, probe: Place?) -> Readout {
 }
 
 // It goes by the percentage that's shown. Until the winter is over, only practice is certain.
-fn Readout.verdict(self) -> Verdict? {
+pub fn Readout.verdict(self) -> Verdict? {
   claim (result is not none) == (@is_over or @is_practice)
   claim if result is some(given) { is_earned(given, @percent_open, @is_practice) }
 
   if @is_over or @is_practice { Verdict.of(@percent_open, @is_practice) } else { none }
-}
-
-// What the report announces, which is nothing until there's a verdict.
-pub fn Readout.announcement(self) -> Text {
-  words = @verdict()?.words() else return ""
-  if not @is_over { return words }
-  "The winter is over. The road was open for {@percent_open}% of it. "
-    + "{@trucks.with_noun("truck", "trucks")} got through. {words}"
 }
 
 // Every stripe at `place` is listed in order, with its own storm, thickness and hardness.
@@ -122,23 +117,3 @@ fn layers_at(pack: Snowpack, place: Place) -> List<Layer> {
     grade: grade_at_age(pack.storm - stripe.storm),
   })
 }
-
-fn describe(weather: Weather, storm: Int) -> Text {
-  name = if weather.is_stormy { "Storm {storm}" } else { "Lull" }
-  "{name}: {weather.speed.abs().to_fixed(0)} m/s from the {source(weather.speed)}"
-}
-
-fn source(speed: F32) -> Str {
-  if speed >= 0 { "west" } else { "east" }
-}
-
-// One decimal shows every flake, so a depth that's over the limit never reads as equal to it.
-pub fn centimeters(flakes: Int) -> Text {
-  "{(F64(flakes) * F64(millimeters_deep) / 10).to_fixed(1)} cm"
-}
-
-expect centimeters(100) == "50.0 cm" and centimeters(101) == "50.5 cm"
-
-pub fn clock_time(seconds: Int) -> Text { "{seconds / 60}:{(seconds % 60).zero_pad(2)}" }
-
-expect [600, 582, 60, 9].map(clock_time) == ["10:00", "9:42", "1:00", "0:09"]

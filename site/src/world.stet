@@ -31,13 +31,6 @@ pub type Order =
 // What an order did, where the player is told of it.
 pub type Outcome = pulled_up(Salvage) | put_back
 
-pub fn Outcome.words(self) -> Text {
-  match self {
-    :pulled_up(salvage) => salvage.words()
-    :put_back => "The fence is back."
-  }
-}
-
 // A drag across the whole window would add this many meters a second to the wind.
 const drag_strength: F32 = 70
 

@@ -1,6 +1,7 @@
 import ./counts { Flakes, Slats }
 import ./rules/flake { field_width }
 import ./sim/winter { Refusal, ending_in }
+import ./words
 
 test "a cut lists the column that was tapped, however the view is zoomed" {
   var world = World(1)
@@ -130,7 +131,7 @@ test "a whole winter with one more fence in the west" {
   expect Flakes.of(world.winter)
     == Flakes { airborne: 509, lying: 234_392, counted_out: 137_447, blown_in: 372_348 }
   expect world.readout().percent_open == 82
-  expect world.readout().announcement() == closing_words(82, 35, "Silver medal: gold takes 90%.")
+  expect words.for_ending(world.readout()) == closing_words(82, 35, "Silver medal: gold takes 90%.")
 }
 
 test "a whole winter with a fence moved west, and a later one in the east" {
@@ -148,7 +149,7 @@ test "a whole winter with a fence moved west, and a later one in the east" {
   expect Flakes.of(world.winter)
     == Flakes { airborne: 538, lying: 263_545, counted_out: 108_456, blown_in: 372_539 }
   expect world.readout().percent_open == 94
-  expect world.readout().announcement() == closing_words(94, 36, "Gold medal.")
+  expect words.for_ending(world.readout()) == closing_words(94, 36, "Gold medal.")
 }
 
 test "a whole winter in which two storms are calmed" {
@@ -163,7 +164,8 @@ test "a whole winter in which two storms are calmed" {
   expect Flakes.of(world.winter)
     == Flakes { airborne: 2_842, lying: 164_441, counted_out: 194_786, blown_in: 362_069 }
   expect world.readout().percent_open == 64
-  expect world.readout().announcement() == closing_words(64, 31, "Practice: you calmed the storms.")
+  expect words.for_ending(world.readout())
+    == closing_words(64, 31, "Practice: you calmed the storms.")
 }
 
 test "a whole winter in which two storms are fed, and a gale is raised in a lull" {
@@ -178,7 +180,7 @@ test "a whole winter in which two storms are fed, and a gale is raised in a lull
   expect Flakes.of(world.winter)
     == Flakes { airborne: 2_760, lying: 162_387, counted_out: 214_236, blown_in: 379_383 }
   expect world.readout().percent_open == 62
-  expect world.readout().announcement() == closing_words(62, 30, "No medal: bronze takes 70%.")
+  expect words.for_ending(world.readout()) == closing_words(62, 30, "No medal: bronze takes 70%.")
 }
 
 test "a whole winter that begins with a pull and its undo goes as an untouched one does" {
@@ -190,7 +192,7 @@ test "a whole winter that begins with a pull and its undo goes as an untouched o
   expect Flakes.of(world.winter)
     == Flakes { airborne: 2_736, lying: 163_484, counted_out: 206_445, blown_in: 372_665 }
   expect Slats.of(world.winter) == Slats { in_hand: 22, in_fences: 12, delivered: 10 }
-  expect world.readout().announcement() == closing_words(63, 31, "No medal: bronze takes 70%.")
+  expect words.for_ending(world.readout()) == closing_words(63, 31, "No medal: bronze takes 70%.")
 }
 
 test "a whole winter with a fence at each end of the field" {
@@ -201,7 +203,8 @@ test "a whole winter with a fence at each end of the field" {
   expect Flakes.of(world.winter)
     == Flakes { airborne: 1_028, lying: 222_771, counted_out: 148_797, blown_in: 372_596 }
   expect Slats.of(world.winter).in_hand == 11
-  expect world.readout().announcement() == closing_words(78, 35, "Bronze medal: silver takes 80%.")
+  expect words.for_ending(world.readout())
+    == closing_words(78, 35, "Bronze medal: silver takes 80%.")
 }
 
 test "late in an untouched winter, the drift's crest is too deep for a fence, and its lee isn't" {
@@ -209,7 +212,7 @@ test "late in an untouched winter, the drift's crest is too deep for a fence, an
   var world = World(1)
   play_until(edit world, 480)
   expect world.obey(tap(17, height: 250)) fails Refusal.too_deep
-  expect Refusal.too_deep.reason() == "The snow is too deep there to anchor a fence."
+  expect words.for_refusal(:too_deep) == "The snow is too deep there to anchor a fence."
   expect Slats.of(world.winter).in_hand == 20
   world.obey(tap(19, height: 250))
   expect Slats.of(world.winter).in_hand == 14

@@ -32,13 +32,3 @@ pub proof fn better_is_never_worse(worse: Int, better: Int) {
     Int(Verdict.of(worse, false)) <= Int(Verdict.of(better, false))
   }
 }
-
-pub fn Verdict.words(self) -> Text {
-  match self {
-    :practice => "Practice: you calmed the storms."
-    :no_medal => "No medal: bronze takes {bronze}%."
-    :bronze => "Bronze medal: silver takes {silver}%."
-    :silver => "Silver medal: gold takes {gold}%."
-    :gold => "Gold medal."
-  }
-}

@@ -40,29 +40,8 @@ pub type Refusal =
   | none_left_to_undo
   | too_few_to_undo(needed: Size, in_hand: Size)
 
-pub fn Refusal.reason(self) -> Text {
-  match self {
-    :winter_over => "The winter is over."
-    :off_the_field => "That's too near the edge of the field."
-    :on_the_road => "The plough needs the road and its verges clear."
-    :too_close => "That's too near another fence."
-    :too_deep => "The snow is too deep there to anchor a fence."
-    :none_left => "You have no fences left. Tap one to pull it up, or let the snow bury one."
-    :too_few_slats(needed, in_hand) => "That fence takes {needed} slats, and you have {in_hand}."
-    :nothing_to_undo => "There's nothing to undo."
-    // This doesn't suggest pulling one up, which would end the chance to undo.
-    :none_left_to_undo => "You have no fences left, so that one can't go back."
-    :too_few_to_undo(needed, in_hand) =>
-      "Putting it back takes {needed.with_noun("slat", "slats")}, and you have {in_hand}."
-  }
-}
-
 // What became of the slats of a fence that was pulled up.
 pub data Salvage { back: Size, lost: Size }
-
-pub fn Salvage.words(self) -> Text {
-  "{@back.with_noun("slat", "slats")} back, {@lost} lost in the snow."
-}
 
 // A fence that was pulled up when the clock read `seconds`. It was at `index` in the winter's list,
 // and left `others` there, so any more than that have been set since.

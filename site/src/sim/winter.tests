@@ -1,6 +1,7 @@
 import shading { Vec2, vec2 }
 import ../counts { Flakes, Slats }
 import ../rules/flake { Flake }
+import ../words
 import ./drifts { lay_snow }
 
 fn pass(edit winter: Winter, seconds: Int) {
@@ -173,7 +174,8 @@ test "the deeper a fence stands in its drift, the fewer of its slats come back" 
   (seconds, back, lost) = each((0, 4, 3), (30, 2, 5))
   var winter = Winter(1)
   pass(edit winter, seconds)
-  expect winter.pull_up_fence(13)?.words() == "{back} slats back, {lost} lost in the snow."
+  expect winter.pull_up_fence(13).map(words.for_salvage)
+    == "{back} slats back, {lost} lost in the snow."
   expect Slats.of(winter) == Slats { in_hand: 12 + back, in_fences: 5, lost }
 }
 
@@ -201,7 +203,7 @@ test "a buried fence keeps its slats, and can be pulled up once it's uncovered" 
   expect winter.pull_up_fence(6) is none
   expect Slats.of(winter) == Slats { in_hand: 12, in_fences: 12 }
   level_snow(edit winter, 6, 299)
-  expect winter.pull_up_fence(6)?.words() == "1 slat back, 4 lost in the snow."
+  expect winter.pull_up_fence(6).map(words.for_salvage) == "1 slat back, 4 lost in the snow."
   expect Slats.of(winter) == Slats { in_hand: 13, in_fences: 7, lost: 4 }
   expect winter.fences.map(fence => fence.x) == [13]
 }
@@ -235,7 +237,7 @@ test "an undo takes back the slats of the pull, though the snow has since gone d
   var winter = Winter(1)
   pass(edit winter, 36)
   expect winter.wind.air_at(13).surface.to_fixed(1) == "2.2"
-  expect winter.pull_up_fence(13)?.words() == "2 slats back, 5 lost in the snow."
+  expect winter.pull_up_fence(13).map(words.for_salvage) == "2 slats back, 5 lost in the snow."
   pass(edit winter, 8)
   expect winter.wind.air_at(13).surface.to_fixed(1) == "1.3"
   expect Slats.of(winter) == Slats { in_hand: 15, in_fences: 5, lost: 5, delivered: 1 }
@@ -245,7 +247,7 @@ test "an undo takes back the slats of the pull, though the snow has since gone d
   expect Slats.of(winter) == Slats { in_hand: 13, in_fences: 12, delivered: 1 }
   expect winter.snow == snow
   expect winter.fences == autumn.fences and winter.fences[1].top() == 3
-  expect winter.pull_up_fence(13)?.words() == "4 slats back, 3 lost in the snow."
+  expect winter.pull_up_fence(13).map(words.for_salvage) == "4 slats back, 3 lost in the snow."
 }
 
 test "a pull can be undone until its tenth second is up" {
@@ -265,7 +267,7 @@ test "a pull can be undone until its tenth second is up" {
 fn expect_no_undo(edit winter: Winter, reason: Str) {
   before = copy winter
   winter.undo_pull() catch refusal {
-    expect refusal.reason() == reason and winter == before
+    expect words.for_refusal(refusal) == reason and winter == before
     return
   }
 
