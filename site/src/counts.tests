@@ -7,9 +7,9 @@ pub const opening_slats = Slats { in_hand: 12, in_fences: 12 }
 
 pub fn Slats.of(winter: Winter) -> Slats {
   Slats {
-    in_hand: winter.slats_in_hand,
+    in_hand: winter.stock.in_hand,
     in_fences: winter.slats_in_fences(),
-    lost: winter.slats_lost,
+    lost: winter.stock.lost,
     delivered: winter.traffic.slats_delivered(),
   }
 }

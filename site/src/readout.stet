@@ -48,8 +48,8 @@ pub fn Readout.of(winter: Winter, probe: Place?) -> Readout {
     == any place in road.start..road.end { pack.depth(place) > road.limit }
   claim result.slats.in_hand + result.slats.in_fences + result.slats.lost
     == 24 + result.slats.delivered
-  claim result.slats.in_hand == winter.slats_in_hand
-    and result.slats.lost == winter.slats_lost
+  claim result.slats.in_hand == winter.stock.in_hand
+    and result.slats.lost == winter.stock.lost
     and result.slats.delivered == winter.traffic.trips / 3
   claim (result.layers is none) == (probe is none)
   claim if probe is some(place) and result.layers is some(layers) {
@@ -72,9 +72,9 @@ pub fn Readout.of(winter: Winter, probe: Place?) -> Readout {
     fences_left: winter.fences_left(),
     has_pull_to_undo: winter.has_pull_to_undo(),
     slats: Slats {
-      in_hand: winter.slats_in_hand,
+      in_hand: winter.stock.in_hand,
       in_fences: winter.slats_in_fences(),
-      lost: winter.slats_lost,
+      lost: winter.stock.lost,
       delivered: winter.traffic.slats_delivered(),
     },
     blown_in: snow.blown_in,

@@ -3,7 +3,8 @@
 import ./readout { Readout }
 import ./rules/flake { millimeters_deep }
 import ./rules/verdict { Verdict, bronze, gold, silver }
-import ./sim/winter { Refusal, Salvage }
+import ./sim/stock { Salvage }
+import ./sim/winter { Refusal }
 import ./world { Outcome }
 
 pub fn for_refusal(refusal: Refusal) -> Text {

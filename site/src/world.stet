@@ -10,8 +10,9 @@ import ./draw/scene
 import ./readout { Readout }
 import ./rules/flake { place_at }
 import ./sim/fence { Fence, slats_within }
+import ./sim/stock { Salvage }
 import ./sim/wind { heading }
-import ./sim/winter { Salvage, Winter }
+import ./sim/winter { Winter }
 
 // A fence's height and the width of its gaps, in centimeters.
 pub data Design { height: Int, gap: Int }
@@ -65,7 +66,7 @@ pub fn World.obey(edit self, order: Order) -> ignorable Outcome? {
 
   // Nor any snow, nor the count that makes a winter practice. Only a new winter resets that.
   claim if order is :new_winter(_) {
-    @winter.weather.seconds_calmed == 0 and @winter.slats_in_hand == 12 and @winter.slats_lost == 0
+    @winter.weather.seconds_calmed == 0 and @winter.stock.in_hand == 12 and @winter.stock.lost == 0
   } else {
     identical(@winter.snow, old @winter.snow)
       and identical(@winter.weather.seconds_calmed, old @winter.weather.seconds_calmed)

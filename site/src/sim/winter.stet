@@ -7,14 +7,13 @@ import ./dice { Dice }
 import ./fence { Fence }
 import ./flight
 import ./fox { Fox }
+import ./stock { Salvage, Stock }
 import ./traffic { Traffic, stop_line }
 import ./weather { Weather }
 import ./wind { Wind }
 
 // A winter ends well before its drifts are too deep for the plough.
 pub const minutes_long = 10
-
-const opening_slats = 12
 
 // No fence can be set while this many stand. Those that are buried don't count.
 const fence_supply = 5
@@ -40,9 +39,6 @@ pub type Refusal =
   | none_left_to_undo
   | too_few_to_undo(needed: Size, in_hand: Size)
 
-// What became of the slats of a fence that was pulled up.
-pub data Salvage { back: Size, lost: Size }
-
 // A fence that was pulled up when the clock read `seconds`. It was at `index` in the winter's list,
 // and left `others` there, so any more than that have been set since.
 data Pull { fence: Fence, salvage: Salvage, seconds: F64, index: Size, others: Size }
@@ -57,29 +53,28 @@ pub type Winter {
   pub readonly fox: Fox = Fox {},
   pub readonly seconds: F64 = 0,
   pub readonly gate_lowered: F32 = 0,
-  pub readonly slats_in_hand: Size = opening_slats,
-  pub readonly slats_lost: Size = 0,
+  pub readonly stock: Stock = Stock {},
   last_pull: Pull? = none,
   seconds_closed: F64 = 0,
   dice: Dice,
 }
   claim every fence in @fences { is_in_a_field(fence.x) }
   // Every slat is accounted for. Each count is a Size, and so is never negative.
-  claim @slats_in_hand + @fences.sum(fence => fence.slats()) + @slats_lost
+  claim @stock.in_hand + @fences.sum(fence => fence.slats()) + @stock.lost
     == 24 + @traffic.trips / 3
   // The latest pull can be reversed: its fence has a place, and its lost slats are still counted.
   claim if @last_pull is some(pull) {
     is_in_a_field(pull.fence.x)
       and pull.index <= pull.others <= @fences.size
       and pull.salvage.back + pull.salvage.lost == pull.fence.slats()
-      and pull.salvage.lost <= @slats_lost
+      and pull.salvage.lost <= @stock.lost
   }
 
 // At least a meter from the edges, and clear of the road and its verges.
 spec fn is_in_a_field(x: F32) -> Bool { 1 <= x <= 26.8 or 35.2 <= x <= 47 }
 
 pub fn Winter.new(seed: u32) -> Winter {
-  claim result.slats_in_hand == 12 and result.slats_lost == 0 and result.traffic.trips == 0
+  claim result.stock.in_hand == 12 and result.stock.lost == 0 and result.traffic.trips == 0
   claim result.last_pull is none
 
   (snow, weather) = (autumn.snow(), Weather(seed))
@@ -108,7 +103,7 @@ pub fn Winter.step(edit self, seconds: F32) {
   }
 
   // Time loses no slat, even in a buried fence.
-  claim @slats_lost == old @slats_lost and @slats_in_hand >= old @slats_in_hand
+  claim @stock.lost == old @stock.lost and @stock.in_hand >= old @stock.in_hand
 
   if @is_over() { return }
   @seconds += seconds
@@ -117,7 +112,7 @@ pub fn Winter.step(edit self, seconds: F32) {
   flight.step(edit @snow, edit @dice, @wind, @fences, seconds)
   delivered = @traffic.slats_delivered()
   @traffic.step(edit @snow, edit @dice, @weather, seconds)
-  @slats_in_hand += @traffic.slats_delivered() - delivered
+  @stock.receive(@traffic.slats_delivered() - delivered)
   @fox.step(edit @dice, @wind, @weather.is_stormy, seconds)
   is_closed = @is_road_closed()
   if is_closed { @seconds_closed += seconds }
@@ -142,12 +137,7 @@ pub proof fn slats_move_no_snow(one: Winter, other: Winter, seconds: F32) {
 }
 
 spec fn differs_only_in_slats(one: Winter, other: Winter) -> Bool {
-  identical(one, Winter {
-    ..other,
-    slats_in_hand: one.slats_in_hand,
-    slats_lost: one.slats_lost,
-    last_pull: one.last_pull,
-  })
+  identical(one, Winter { ..other, stock: one.stock, last_pull: one.last_pull })
 }
 
 pub fn Winter.is_over(self) -> Bool { @seconds >= minutes_long * 60 }
@@ -222,15 +212,15 @@ fn Winter.refusal_at(self, x: F32) -> Refusal? {
 
 // Why this fence can't be set, or none if it can.
 pub fn Winter.refusal_of(self, fence: Fence) -> Refusal? {
-  claim (result is none) == (@refusal_at(fence.x) is none and fence.slats() <= @slats_in_hand)
+  claim (result is none) == (@refusal_at(fence.x) is none and fence.slats() <= @stock.in_hand)
 
   // The player is only told of a lack of slats if more of them would help.
   claim if result is some(:too_few_slats(needed, in_hand)) {
-    @refusal_at(fence.x) is none and needed == fence.slats() and in_hand == @slats_in_hand
+    @refusal_at(fence.x) is none and needed == fence.slats() and in_hand == @stock.in_hand
   }
 
   if @refusal_at(fence.x) is some(refusal) { return refusal }
-  if fence.slats() > @slats_in_hand { return :too_few_slats(fence.slats(), @slats_in_hand) }
+  if fence.slats() > @stock.in_hand { return :too_few_slats(fence.slats(), @stock.in_hand) }
   none
 }
 
@@ -240,14 +230,14 @@ pub fn Winter.plan_fence(self, x: F32, height: F32, gap: F32) -> Fence {
 }
 
 pub fn Winter.set_fence(edit self, fence: Fence) {
-  claim succeeds == (old @refusal_at(fence.x) is none and fence.slats() <= old @slats_in_hand)
+  claim succeeds == (old @refusal_at(fence.x) is none and fence.slats() <= old @stock.in_hand)
   claim if fails { identical(self, old self) } else { identical(@fences, old @fences + [fence]) }
   claim if succeeds { @fences.count(each => @is_standing(each)) <= 5 }
-  claim if succeeds { @slats_in_hand == old @slats_in_hand - fence.slats() }
+  claim if succeeds { @stock.in_hand == old @stock.in_hand - fence.slats() }
   claim identical(@snow, old @snow) and identical(@last_pull, old @last_pull)
 
   if @refusal_of(fence) is some(refusal) { fail refusal }
-  @slats_in_hand -= fence.slats()
+  @stock.spend(fence.slats())
   @fences.push(fence)
 }
 
@@ -280,8 +270,8 @@ pub fn Winter.pull_up_fence(edit self, x: F32) -> Salvage? {
 
   // What the player is told is what happened, and no fence is pulled up for nothing.
   claim if succeeds and result is some(salvage) {
-    @slats_in_hand == was.slats_in_hand + salvage.back
-      and @slats_lost == was.slats_lost + salvage.lost
+    @stock.in_hand == was.stock.in_hand + salvage.back
+      and @stock.lost == was.stock.lost + salvage.lost
       and salvage.back > 0
   }
 
@@ -300,8 +290,7 @@ pub fn Winter.pull_up_fence(edit self, x: F32) -> Salvage? {
   back = @slats_showing(@fences[index])
   fence = @fences.remove(index)
   salvage = Salvage { back, lost: fence.slats() - back }
-  @slats_in_hand += salvage.back
-  @slats_lost += salvage.lost
+  @stock.add_salvage(salvage)
   @last_pull = Pull { fence, salvage, seconds: @seconds, index, others: @fences.size }
   salvage
 }
@@ -330,8 +319,8 @@ fn Winter.refusal_to_undo(self, pull: Pull) -> Refusal? {
   has_played_on = has_built or @seconds > pull.seconds
   if has_played_on and @standing_fence_near(pull.fence.x) is not none { return :too_close }
   if has_built and @is_standing(pull.fence) and @fences_left() == 0 { return :none_left_to_undo }
-  if pull.salvage.back > @slats_in_hand {
-    return :too_few_to_undo(pull.salvage.back, @slats_in_hand)
+  if pull.salvage.back > @stock.in_hand {
+    return :too_few_to_undo(pull.salvage.back, @stock.in_hand)
   }
 
   none
@@ -347,23 +336,17 @@ pub fn Winter.undo_pull(edit self) {
   claim if succeeds {
     was.last_pull is some(pull)
       and identical(@fences, was.fences[..pull.index] + [pull.fence] + was.fences[pull.index..])
-      and @slats_in_hand == was.slats_in_hand - pull.salvage.back
-      and @slats_lost == was.slats_lost - pull.salvage.lost
+      and @stock.in_hand == was.stock.in_hand - pull.salvage.back
+      and @stock.lost == was.stock.lost - pull.salvage.lost
   }
 
   claim if succeeds {
-    identical(self, Winter {
-      ..was,
-      fences: @fences,
-      slats_in_hand: @slats_in_hand,
-      slats_lost: @slats_lost,
-      last_pull: none,
-    })
+    identical(self, Winter { ..was, fences: @fences, stock: @stock, last_pull: none })
   }
 
   // However deep the snow is, only a neighbor, a lack of slats or a sixth fence can stop it.
   claim if was.has_pull_to_undo() and was.last_pull is some(pull) and fails {
-    pull.salvage.back > was.slats_in_hand
+    pull.salvage.back > was.stock.in_hand
       or was.fences.count(fence => was.is_standing(fence)) >= 5
       or any fence in was.fences { was.can_reach(fence, pull.fence.x) }
   }
@@ -384,8 +367,7 @@ pub fn Winter.undo_pull(edit self) {
   pull = @recent_pull() else fail Refusal.nothing_to_undo
   if @refusal_to_undo(pull) is some(refusal) { fail refusal }
   @fences.insert(pull.index, pull.fence)
-  @slats_in_hand -= pull.salvage.back
-  @slats_lost -= pull.salvage.lost
+  @stock.undo_salvage(pull.salvage)
   @last_pull = none
 }
 

@@ -184,7 +184,7 @@ test "every third truck delivers a slat" {
   var winter = Winter(1)
   for (seconds, trucks, in_hand) in [(35, 2, 12), (10, 3, 13), (50, 6, 14)] {
     pass(edit winter, seconds)
-    expect (winter.traffic.trips, winter.slats_in_hand) == (trucks, in_hand)
+    expect (winter.traffic.trips, winter.stock.in_hand) == (trucks, in_hand)
   }
 }
 
@@ -257,11 +257,11 @@ test "a pull can be undone until its tenth second is up" {
   for _ in 0..599 { winter.step(1.0 / 60.0) }
   var in_time = copy winter
   in_time.undo_pull()
-  expect in_time.slats_lost == 0
+  expect in_time.stock.lost == 0
 
   winter.step(1.0 / 60.0)
   expect winter.undo_pull() fails Refusal.nothing_to_undo
-  expect winter.slats_lost == 3
+  expect winter.stock.lost == 3
 }
 
 fn expect_no_undo(edit winter: Winter, reason: Str) {
@@ -375,12 +375,12 @@ test "however many slats an undo is short of, it names just what it would take" 
   expect winter.pull_up_fence(20) is not none
   var undone = copy winter
   undone.undo_pull()
-  taken = winter.slats_in_hand - undone.slats_in_hand
+  taken = winter.stock.in_hand - undone.stock.in_hand
   noun = if taken == 1 { "slat" } else { "slats" }
 
   for in_hand in reverse 0..taken {
-    winter.slats_lost += winter.slats_in_hand - in_hand
-    winter.slats_in_hand = in_hand
+    winter.stock.lost += winter.stock.in_hand - in_hand
+    winter.stock.in_hand = in_hand
     expect_no_undo(edit winter, "Putting it back takes {taken} {noun}, and you have {in_hand}.")
   }
 }
