@@ -53,7 +53,7 @@ pub type Winter {
   // The latest pull can be reversed: its fence has a place, and its lost slats are still counted.
   claim if @last_pull is some(pull) {
     is_in_a_field(pull.fence.x)
-      and pull.index <= pull.others <= @fences.size
+      and pull.index <= pull.fence_count <= @fences.size
       and pull.salvage.back + pull.salvage.lost == pull.fence.slats()
       and pull.salvage.lost <= @stock.lost
   }

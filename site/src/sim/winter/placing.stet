@@ -128,7 +128,7 @@ pub fn Winter.pull_up_fence(edit self, x: F32) -> Salvage? {
   claim if succeeds and result is some(salvage) {
     @last_pull is some(pull)
       and identical(was.fences, @fences[..pull.index] + [pull.fence] + @fences[pull.index..])
-      and pull.others == @fences.size
+      and pull.fence_count == @fences.size
       and pull.salvage == salvage
       and identical(pull.seconds, was.seconds)
   }
@@ -139,6 +139,6 @@ pub fn Winter.pull_up_fence(edit self, x: F32) -> Salvage? {
   fence = @fences.remove(index)
   salvage = Salvage { back, lost: fence.slats() - back }
   @stock.add_salvage(salvage)
-  @last_pull = Pull { fence, salvage, seconds: @seconds, index, others: @fences.size }
+  @last_pull = Pull { fence, salvage, seconds: @seconds, index, fence_count: @fences.size }
   salvage
 }

@@ -5,8 +5,11 @@ part of winter
 pub const undo_seconds = 10
 
 // A fence that was pulled up when the clock read `seconds`. It was at `index` in the winter's list,
-// and left `others` there, so any more than that have been set since.
-data Pull { fence: Fence, salvage: Salvage, seconds: F64, index: Size, others: Size }
+// which had `fence_count` in it afterward.
+data Pull { fence: Fence, salvage: Salvage, seconds: F64, index: Size, fence_count: Size }
+
+// Only a pull shortens the list, and this is the latest, so it has grown exactly if one was set.
+fn Winter.has_set_fence_since(self, pull: Pull) -> Bool { @fences.size > pull.fence_count }
 
 // The latest pull, until it's undone or its time runs out.
 fn Winter.recent_pull(self) -> Pull? {
@@ -28,7 +31,7 @@ fn Winter.refusal_to_undo(self, pull: Pull) -> Refusal? {
 
   // The wind can uncover a close neighbor or a sixth fence, and a pull that's undone at once has to
   // leave even those as they were.
-  has_built = @fences.size > pull.others
+  has_built = @has_set_fence_since(pull)
   has_played_on = has_built or @seconds > pull.seconds
   if has_played_on and @standing_fence_near(pull.fence.x) is not none { return :too_close }
   if has_built and @is_standing(pull.fence) and @fences_left() == 0 { return :none_left_to_undo }
@@ -66,13 +69,13 @@ pub fn Winter.undo_pull(edit self) {
 
   // Once play has gone on, it never crowds a standing fence.
   claim if succeeds and was.last_pull is some(pull) {
-    if was.seconds > pull.seconds or was.fences.size > pull.others {
+    if was.seconds > pull.seconds or was.fences.size > pull.fence_count {
       not any fence in was.fences { was.can_reach(fence, pull.fence.x) }
     }
   }
 
   // Nobody gets a sixth fence by pulling one up, setting another and undoing the pull.
-  claim if succeeds and was.last_pull is some(pull) and was.fences.size > pull.others {
+  claim if succeeds and was.last_pull is some(pull) and was.fences.size > pull.fence_count {
     @fences.count(fence => @is_standing(fence))
       <= max(5, was.fences.count(fence => was.is_standing(fence)))
   }
