@@ -68,7 +68,7 @@ pub fn Readout.of(winter: Winter, probe: Place?) -> Readout {
     is_stormy: winter.weather.is_stormy,
     storm: snow.pack.storm,
     wind_speed: winter.weather.speed,
-    forecast_speed: winter.weather.timetable.forecast,
+    forecast_speed: winter.weather.timetable.forecast(),
     fences_left: winter.fences_left(),
     has_pull_to_undo: winter.has_pull_to_undo(),
     slats: Slats {

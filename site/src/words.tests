@@ -16,7 +16,7 @@ test "the forecast is of the next storm, and not of the wind that's blowing" {
   set_time_limit(5m)
   seed = List.filled_by(100, k => u32(k)).first_where(turns_east) else panic("no storm is easterly")
   var winter = Winter(seed)
-  while winter.weather.timetable.forecast > 0 { winter.step(0.1) }
+  while winter.weather.timetable.forecast() > 0 { winter.step(0.1) }
   readout = Readout.of(winter, none)
   expect for_weather(readout).ends_with("from the west")
   expect for_forecast(readout) == "The next storm is due from the east."
@@ -26,7 +26,7 @@ test "the forecast is of the next storm, and not of the wind that's blowing" {
 fn turns_east(seed: u32) -> Bool {
   var weather = Weather(seed)
   for _ in 0..360 { _ = weather.step(0.1) }
-  weather.timetable.forecast < 0
+  weather.timetable.forecast() < 0
 }
 
 test "a medal waits for the winter's end, and a practice winter gets none even at 100%" {

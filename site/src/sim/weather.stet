@@ -1,11 +1,14 @@
 // The wind that really blows: the timetable's storms and lulls, with the player's drags on top.
 // Speeds are in meters a second, and are positive toward the east.
 import shading { clamp }
-import ./timetable { Timetable, eased, opening_speed, storm_begins_at, storm_ends_at }
+import ./timetable { Timetable, eased, opening_speed, storm_begins_at }
 import ./wind { heading }
 
 pub const strongest_gale: F32 = 28
 const drag_seconds: F32 = 8
+
+// This is well under `storm_begins_at`, so that a wavering wind counts as one storm.
+const storm_ends_at: F32 = 4
 
 // A winter is practice once drags have opposed its storms by more than this, for longer than this.
 const calming_speed: F32 = 1
@@ -32,7 +35,8 @@ pub fn Weather.step(edit self, seconds: F32) -> Bool {
   claim identical(@timetable, (old @timetable).after(seconds))
 
   // Time counts exactly while the drags oppose one of the weather's own storms, from either side.
-  claim if (@timetable.goal > 2.6 and @dragged < -1) or (@timetable.goal < -2.6 and @dragged > 1) {
+  claim if (@timetable.spell_speed > 2.6 and @dragged < -1)
+      or (@timetable.spell_speed < -2.6 and @dragged > 1) {
     identical(@seconds_calmed, old @seconds_calmed + F64(seconds))
   } else {
     identical(@seconds_calmed, old @seconds_calmed)
@@ -53,13 +57,13 @@ pub fn Weather.step(edit self, seconds: F32) -> Bool {
 }
 
 fn Weather.is_being_calmed(self) -> Bool {
-  @timetable.is_in_storm() and @dragged * heading(@timetable.goal) < -calming_speed
+  @timetable.is_in_storm() and @dragged * heading(@timetable.spell_speed) < -calming_speed
 }
 
 pub fn Weather.is_practice(self) -> Bool { @seconds_calmed > calming_seconds }
 
 // The speed that the wind is easing toward.
-fn Weather.goal(self) -> F32 { limited(@timetable.goal + @dragged) }
+fn Weather.goal(self) -> F32 { limited(@timetable.spell_speed + @dragged) }
 
 fn limited(speed: F32) -> F32 { clamp(speed, -strongest_gale, strongest_gale) }
 
@@ -69,6 +73,6 @@ pub fn Weather.push(edit self, speed: F32) {
 
   // A push that the limit swallows neither adds to the sum nor takes from it.
   wanted = limited(@goal() + speed)
-  if wanted != @goal() { @dragged = wanted - @timetable.goal }
+  if wanted != @goal() { @dragged = wanted - @timetable.spell_speed }
   @drag_seconds_left = drag_seconds
 }

@@ -35,7 +35,7 @@ test "each storm comes as it was forecast, and most come from the west" {
   var weather = Weather(u32(each(1, 2000))), from_west = 0
   _ = pass(edit weather, 20)
   for _ in 0..100 {
-    forecast = weather.timetable.forecast
+    forecast = weather.timetable.forecast()
     while not weather.step(1.0 / 60.0) {}
     expect pass(edit weather, 10) == 0 and (weather.speed - forecast).abs() < 0.1
     from_west += Int(weather.speed > 0)
@@ -82,7 +82,7 @@ test "with no drags, every step's forecast has the side of the next storm to be 
     (earlier, later) = (samples[step - 1], samples[step])
     if later.storm > earlier.storm { coming = later.weather.speed }
     if step <= 600 * 60 {
-      expect (step, some(heading(earlier.weather.timetable.forecast)))
+      expect (step, some(heading(earlier.weather.timetable.forecast())))
         == (step, coming.map(heading))
     }
   }
@@ -139,7 +139,7 @@ test "no drags change the forecast, or the wind once they've died away" (
   calm_from = (drags.last()?.second else 0) + 20
   (dragged, alone) = (record(seed, drags, calm_from + 60), record(seed, [], calm_from + 60))
   for step, sample in dragged {
-    expect sample.weather.timetable.forecast == alone[step].weather.timetable.forecast
+    expect sample.weather.timetable.forecast() == alone[step].weather.timetable.forecast()
     if step >= calm_from * 60 {
       expect (sample.weather.speed - alone[step].weather.speed).abs() < 0.01
     }
