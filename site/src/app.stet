@@ -5,9 +5,10 @@ import graphics
 import widgets/dialog
 import widgets/toasts
 import widgets/tooltips
-import ./controls
+import ./choices
 import ./draw/camera { Edge }
 import ./help
+import ./input
 import ./marks { EdgeMark }
 import ./panels { Ledger, RoadReport, Stripes }
 import ./readout { Readout }
@@ -17,7 +18,6 @@ import ./sim/flight
 import ./sim/traffic
 import ./sim/winter { Winter }
 import ./toolbar { Toolbar }
-import ./words
 import ./world { World }
 
 // Nothing on the page goes around these functions, whose claims say when they may change the snow.
@@ -65,12 +65,12 @@ task play {
 
     graphics.resize_to_display(canvas, most_pixels: 2_500_000)
     world.resize(F32(canvas.width) / F32(max(canvas.height, 1)))
-    pass_input(edit world)
+    input.deliver(edit world)
 
     // Steps are all the same length. A hidden tab gets no frames, so the gap is limited.
     unspent = min(unspent + elapsed, 4.25 * step_seconds)
     while unspent >= step_seconds {
-      for _ in 0..controls.pace.steps { world.step(F32(step_seconds)) }
+      for _ in 0..choices.pace.steps { world.step(F32(step_seconds)) }
       unspent -= step_seconds
     }
 
@@ -80,35 +80,18 @@ task play {
   }
 }
 
-fn pass_input(edit world: World) {
-  for order in controls.take_orders() {
-    outcome = world.obey(order) catch refusal {
-      toasts.show(words.for_refusal(refusal))
-      continue
-    }
-
-    if outcome is some(done) { toasts.show(words.for_outcome(done)) }
-  }
-
-  world.hover(controls.aim, if controls.tool == :fence { controls.design } else { none })
-}
-
 view Page() {
-  <main
-    class="dark"
-    on.keydown={help.press_key(event)}
-    on.pointerup={controls.lift_off_field(event)}
-  >
+  <main class="dark" on.keydown={input.press_key(event)} on.pointerup={input.lift_elsewhere(event)}>
     <canvas
       role="img"
       aria-label="Snow blows across the fields and the road of an Arctic village, under a low sun."
       on.mount={@screen = element}
-      on.pointerdown={controls.press(event)}
-      on.pointermove={controls.move(event)}
-      on.pointerup={controls.lift(event)}
-      on.pointercancel={controls.cancel(event)}
-      on.pointerleave={controls.leave()}
-      on.wheel={controls.turn_wheel(event)}
+      on.pointerdown={input.press_on_field(event)}
+      on.pointermove={input.move_on_field(event)}
+      on.pointerup={input.lift_on_field(event)}
+      on.pointercancel={input.cancel_press(event)}
+      on.pointerleave={input.drop_aim()}
+      on.wheel={input.turn_wheel(event)}
     ></canvas>
     if @has_gpu == false {
       <p class="panel notice">"This page needs WebGPU."</p>
@@ -116,7 +99,7 @@ view Page() {
       <RoadReport readout={readout}/>
       <Ledger readout={readout}/>
       if readout.layers is some(layers) {
-        <Stripes layers={layers} on.close={controls.order(:fill_cut)}/>
+        <Stripes layers={layers} on.close={input.order(:fill_cut)}/>
       }
       for edge in @marked_edges { <EdgeMark edge={edge}/> }
       <Toolbar readout={readout}/>

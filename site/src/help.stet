@@ -1,63 +1,14 @@
-// The keyboard's shortcuts, and the dialog that explains the game.
-import shading { vec2 }
+// The dialog that explains the game.
 import widgets/dialog
-import widgets/shortcuts { Command }
-import ./controls
+import widgets/shortcuts
+import ./keys
 import ./rules/verdict { bronze, gold, silver }
 import ./sim/weather { calming_seconds }
 import ./sim/winter
 
-type Action =
-  | aim(F32)
-  | use_tool
-  | undo
-  | gale(F32)
-  | zoom(F32)
-  | slide(F32)
-  | choose(controls.Tool)
-  | pace(controls.Pace)
-  | help
-
-// Whether a key that's held goes on acting.
-fn Action.repeats(self) -> Bool { self is :aim(_) | :gale(_) | :zoom(_) | :slide(_) }
-
-const commands: List<Command<Action>> = [
-  Command { id: :choose(:fence), label: "Choose the fence", keys: "f" },
-  Command { id: :choose(:cut), label: "Choose the cut", keys: "c" },
-  Command { id: :aim(-0.02), label: "Aim further west", keys: "a" },
-  Command { id: :aim(0.02), label: "Aim further east", keys: "d" },
-  Command { id: :use_tool, label: "Set, pull up or cut there", keys: "s" },
-  Command { id: :undo, label: "Undo the latest pull", keys: "u" },
-  Command { id: :gale(-0.1), label: "Blow toward the west", keys: "q" },
-  Command { id: :gale(0.1), label: "Blow toward the east", keys: "e" },
-  Command { id: :zoom(1.5), label: "Zoom in", keys: "z" },
-  Command { id: :zoom(1 / 1.5), label: "Zoom out", keys: "x" },
-  Command { id: :slide(0.25), label: "Look further west", keys: "shift+a" },
-  Command { id: :slide(-0.25), label: "Look further east", keys: "shift+d" },
-  Command { id: :pace(:paused), label: "Pause or go on", keys: "p" },
-  Command { id: :help, label: "Show this help", keys: "?" },
-]
-
-var listener = shortcuts.Listener()
 var is_open = false
 
 pub fn open() { @is_open = true }
-
-pub fn press_key(event: KeyEvent) {
-  action = @listener.press(event, commands) else return
-  if event.repeat and not action.repeats() { return }
-  match action {
-    :aim(distance) => controls.move_aim(distance)
-    :use_tool => controls.order(controls.tool_order(controls.aim else 0.5))
-    :undo => controls.order(:undo)
-    :gale(distance) => controls.order(:blow(vec2(0.5, 0.5), distance))
-    :zoom(scale) => controls.order(:move_camera(controls.aim else 0.5, scale, 0))
-    :slide(distance) => controls.order(:move_camera(0.5, 1, distance))
-    :choose(tool) => controls.choose(tool)
-    :pace(pace) => controls.toggle_pace(pace)
-    :help => open()
-  }
-}
 
 pub view Help() {
   if @is_open {
@@ -93,7 +44,7 @@ pub view Help() {
         " go by how much of the winter the road was open: gold from {gold}%, silver from {silver}% and bronze from {bronze}%."
         " If you calm the weather's own storms for more than {calming_seconds} seconds in all, the winter is only practice, and wins no medal."
       </p>
-      <shortcuts.Sheet commands={commands}/>
+      <shortcuts.Sheet commands={keys.commands}/>
       <footer>
         <button class="primary" on.click={@is_open = false}>"Back to the snow"</button>
       </footer>

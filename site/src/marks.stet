@@ -1,7 +1,7 @@
 // The arrow at an edge of the window that the field runs on past.
 import icons { Icon }
-import ./controls
 import ./draw/camera { Edge }
+import ./input
 
 // A press slides the view by half of the window, which takes an upright phone to the field's end.
 pub view EdgeMark(edge: Edge) {
@@ -15,7 +15,7 @@ pub view EdgeMark(edge: Edge) {
     class="panel edge edge-{edge.name}"
     aria-label={label}
     data-tip={label}
-    on.click={controls.order(:move_camera(0.5, 1, F32(slide)))}
+    on.click={input.order(:move_camera(0.5, 1, F32(slide)))}
   >
     <Icon name={icon}/>
   </button>

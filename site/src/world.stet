@@ -1,4 +1,4 @@
-// A winter, with the camera that it's seen through. app.stet calls these methods.
+// A winter, with the camera that it's seen through. app.stet and input.stet call these methods.
 import browser
 import graphics
 import shading { Vec2, black, vec2 }
