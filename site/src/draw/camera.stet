@@ -7,6 +7,8 @@ const narrowest_view: F32 = 14
 
 // A tall window shows only part of the field, so that it isn't all sky.
 const tallest_view: F32 = 64
+
+// style.css lays out the page around this, as `--ground-line` and `--below-ground`.
 const share_above_ground: F32 = 0.7
 
 pub type Edge = west | east
